@@ -18,14 +18,24 @@ pub Kind is Row
 // The governance group isn't a party, so it can't hold, use or decide anything.
 pub const governance_role = 1
 const governance_id: Str = "governance"
+const party_role = 0
 
-// The governance group's token is a setting.
+data TokenOwner is Row { id: Int }
+
+// The governance group's token is a setting. A party's is stored, as its hash.
 pub fn sign_in(request: http.SignInRequest, admin_token: keys.Key) -> auth.SignIn<Text> {
   proof = auth.verify_key("ADMIN_TOKEN", request.bearer(), admin_token) catch e {
     return auth.key_unavailable(e)
   }
 
-  auth.by_proof_lookup(proof, _ => :found(copy governance_id, governance_role))
+  if proof is not none {
+    return auth.by_proof_lookup(proof, _ => :found(copy governance_id, governance_role))
+  }
+
+  auth.by_hash(request.bearer(), hash => {
+    owner = Parties.whole().find_by_token<TokenOwner>("token_hash", hash) else return :unknown
+    :found("{owner.id}", party_role)
+  })
 }
 
 // ## Parties
@@ -40,3 +50,8 @@ Parties is tables.Shared {
 pub fn parties_for_governance(_: Staff<Text>) -> sql.Writable<Parties, sql.Everyone> {
   Parties.rows()
 }
+
+pub data Profile is Json, Row { id: Int, name: Text, kind: Kind }
+
+// Everyone who is signed in may see who takes part.
+pub fn directory() -> sql.Rows<Profile> { "select id, name, kind from {Parties.rows()}" }

@@ -1,7 +1,8 @@
 // Steps that the tests share. They run the real server beside an empty database.
+import json
 import keys { FakeKeys }
 import server/db { Schema }
-import server/scenarios { TestClient, as_user }
+import server/scenarios { Reply, TestClient, as_user }
 import server/test_db
 import ./database
 import ./main
@@ -20,3 +21,15 @@ pub fn with_token(name: Str, token: Str) -> TestClient {
 }
 
 pub fn governance() -> TestClient { with_token("governance", admin_token) }
+
+pub data Actor { id: Int, client: TestClient }
+
+pub fn enrol(name: Str, kind: Str) -> Actor {
+  body = json.object().put("name", name).put("kind", kind).finish()
+  id = governance().post("/parties", body).int_at("id")
+  token = governance().post("/parties/{id}/token", "").text_at("token")
+  Actor { id, client: with_token(name, token) }
+}
+
+pub fn Actor.get(self, path: Str) -> Reply { @client.get(path) }
+pub fn Actor.post(self, path: Str, body: Str = "") -> Reply { @client.post(path, body) }
