@@ -1,12 +1,16 @@
 // Who is calling, and which rows they may reach. A statement takes each table from one of these
 // functions, so a handler can't forget whose rows it may see.
 
+import error
 import json { Json }
 import keys
 import sql { Row }
 import server/auth
-import server/http { Staff }
+import server/db { Tx }
+import server/http { SignedIn, Staff }
+import server/row
 import server/tables
+import server/verbs
 
 // ## Callers
 
@@ -38,6 +42,27 @@ pub fn sign_in(request: http.SignInRequest, admin_token: keys.Key) -> auth.SignI
   })
 }
 
+// A signed-in party, which is any caller but the governance group.
+pub check Party { pub readonly id: Int, pub readonly kind: Kind }
+
+pub Party is verbs.Caller<Text> {
+  checks = ["party"]
+
+  fn admit(take by: SignedIn<Text>, _given: (), edit tx: Tx) -> Party {
+    id = by.id.to_int() else fail error.forbidden("Only a party can do that.")
+    Party {
+      id,
+      kind: row.required(tx.one<Kind>("select kind from {Parties.rows()} where id = {id}")),
+    }
+  }
+}
+
+fn Party.check_can_hold(self) {
+  if @kind is :user {
+    fail error.forbidden("Only an institution or a community can do that.")
+  }
+}
+
 // ## Parties
 
 pub type Parties {}
@@ -55,3 +80,41 @@ pub data Profile is Json, Row { id: Int, name: Text, kind: Kind }
 
 // Everyone who is signed in may see who takes part.
 pub fn directory() -> sql.Rows<Profile> { "select id, name, kind from {Parties.rows()}" }
+
+// ## Collections
+
+pub type Collections {}
+Collections is tables.Shared { name = "collection" }
+
+pub type Custody {}
+
+Custody is tables.Shared {
+  name = "custody"
+  fixed = ["collection_id", "party_id"]
+}
+
+// The caller's own place in each collection that it holds.
+pub fn own_custody(me: Party) -> sql.Writable<Custody, sql.Everyone> {
+  Custody.rows().restrict_to("party_id = {me.id}")
+}
+
+pub fn held_collections(me: Party) -> sql.Rows<Collections> {
+  Collections.rows()
+    .where("id in (select custody.collection_id from {own_custody(me)})")
+    .read_only()
+}
+
+// A collection and its first custodian are added together.
+pub fn start_collection(edit tx: Tx, me: Party, title: Str) -> Int {
+  me.check_can_hold()
+  id = row.required(
+    tx.execute_one<Int>("insert into {Collections.rows()} (title) values ({title}) returning id")
+  )
+  tx.execute("insert into {Custody.rows()} (collection_id, party_id) values ({id}, {me.id})")
+  id
+}
+
+pub data Holding is Row { collection_id: Int, party_id: Int }
+
+// Who holds each collection. Only show this for one that the caller has reached in another way.
+pub fn holdings() -> sql.Rows<Holding> { "select collection_id, party_id from {Custody.rows()}" }

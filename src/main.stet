@@ -10,11 +10,13 @@ import server/config
 import server/db { Db, Tx }
 import server/http
 import ./access
+import ./collections
 import ./database
 import ./parties
 
 fn add_routes(edit router: http.Router<Text>) {
   parties.add_routes(edit router)
+  collections.add_routes(edit router)
   router.health("/healthz", () => true)
 }
 

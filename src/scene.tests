@@ -1,6 +1,7 @@
 // Steps that the tests share. They run the real server beside an empty database.
 import json
 import keys { FakeKeys }
+import sql
 import server/db { Schema }
 import server/scenarios { Reply, TestClient, as_user }
 import server/test_db
@@ -33,3 +34,16 @@ pub fn enrol(name: Str, kind: Str) -> Actor {
 
 pub fn Actor.get(self, path: Str) -> Reply { @client.get(path) }
 pub fn Actor.post(self, path: Str, body: Str = "") -> Reply { @client.post(path, body) }
+
+pub fn Actor.start_collection(self, title: Str) -> Int {
+  @post("/collections", json.object().put("title", title).finish()).int_at("id")
+}
+
+// Sends a statement straight to the database, and returns whether the named rule refused it.
+pub fn breaks(rule: Str, statement: sql.Statement) -> Bool {
+  with db.Pool = db.new_pool(), db.Db = test_db.of_scene() {
+    db.transaction(tx => tx.execute(statement)) catch e { return "{e.detail()}".contains(rule) }
+  }
+
+  false
+}
