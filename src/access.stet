@@ -5,10 +5,12 @@ import error
 import json { Json }
 import keys
 import sql { Row }
+import uuid
 import server/auth
 import server/db { Tx }
 import server/http { SignedIn, Staff }
 import server/row
+import server/row_ids { Id }
 import server/tables
 import server/verbs
 
@@ -118,3 +120,23 @@ pub data Holding is Row { collection_id: Int, party_id: Int }
 
 // Who holds each collection. Only show this for one that the caller has reached in another way.
 pub fn holdings() -> sql.Rows<Holding> { "select collection_id, party_id from {Custody.rows()}" }
+
+// ## Items
+
+pub type Items {}
+
+Items is tables.Shared {
+  name = "item"
+  fixed = ["kind", "source_id", "added_by"]
+}
+
+pub Items is row_ids.Table {
+  Key = uuid.Uuid
+  fn column() -> row_ids.Column { Items.whole().ids_in("id") }
+}
+
+pub type ItemId = Id<Items>
+
+pub fn held_items(me: Party) -> sql.Writable<Items, sql.Everyone> {
+  Items.rows().restrict_to("collection_id in (select custody.collection_id from {own_custody(me)})")
+}

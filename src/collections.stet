@@ -11,7 +11,7 @@ import ./access { Party }
 pub fn add_routes(edit router: http.Router<Text>) {
   router.change("POST /collections", start_collection)
   router.query("GET /collections", list_collections)
-  router.query("GET /collections/:id", show_collection)
+  router.query("GET /collections/:id", find)
 }
 
 pub type Title = Text where 1 <= it.char_count() <= 500 and not it.is_blank()
@@ -23,7 +23,7 @@ fn start_collection(me: Party, edit tx: Tx, new: NewCollection) -> Created<Start
   Created(Started { id: access.start_collection(edit tx, me, new.title) })
 }
 
-data Collection is Json, Row { id: Int, title: Text, custodian_ids: List<Int> }
+pub data Collection is Json, Row { id: Int, title: Text, custodian_ids: List<Int> }
 
 fn held_by(me: Party) -> sql.Rows<Collection> {
   """
@@ -38,6 +38,6 @@ fn list_collections(me: Party, edit tx: Tx, paging: owned.Wanted<100>) -> Page<C
   tx.page<Collection>(held_by(me), "id", paging.page())
 }
 
-fn show_collection(me: Party, edit tx: Tx, id: Int) -> Collection {
+pub fn find(me: Party, edit tx: Tx, id: Int) -> Collection {
   error.found(tx.find<Collection>(held_by(me), id))
 }

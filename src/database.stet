@@ -39,5 +39,39 @@ pub Migrations is db.Schema {
       "collection",
       "exists (select 1 from custody where custody.collection_id = collection.id)",
     ),
+
+    // A transcript or a description has a source. Any other item is a record, and is its own
+    // `record_id`. An id is random, so that only those who were told it can ask about the item.
+    db.step(
+      "create_item",
+      """
+        create table item (
+          id uuid primary key default gen_random_uuid(),
+          collection_id bigint not null references collection,
+          kind text not null,
+          source_id uuid references item,
+          record_id uuid not null generated always as (coalesce(source_id, id)) stored,
+          title text not null,
+          content text not null,
+          added_by bigint not null references party,
+          added_at timestamptz not null default now(),
+          check ((kind in ('transcript', 'description')) = (source_id is not null)));
+        create index item_by_collection on item (collection_id, added_at, id);
+        create index item_by_record on item (record_id);
+        create index item_by_source on item (source_id)
+        """,
+    ),
+    db_rules.always(
+      "item_is_held_with_its_source",
+      "item",
+      """
+        source_id is null
+          or array(select custody.party_id from custody
+               where custody.collection_id = item.collection_id order by 1)
+           = array(select custody.party_id from item source
+               join custody on custody.collection_id = source.collection_id
+               where source.id = item.source_id order by 1)
+        """,
+    ),
   ]
 }

@@ -12,11 +12,13 @@ import server/http
 import ./access
 import ./collections
 import ./database
+import ./items
 import ./parties
 
 fn add_routes(edit router: http.Router<Text>) {
   parties.add_routes(edit router)
   collections.add_routes(edit router)
+  items.add_routes(edit router)
   router.health("/healthz", () => true)
 }
 

@@ -47,3 +47,19 @@ pub fn breaks(rule: Str, statement: sql.Statement) -> Bool {
 
   false
 }
+
+// An item's content is its title after "Content of ".
+pub fn Actor.try_add(self, collection: Int, kind: Str, title: Str, source: Str? = none) -> Reply {
+  var body =
+    json.object().put("kind", kind).put("title", title).put("content", "Content of {title}")
+  if source is some(id) { body = body.put("source_id", id) }
+  @post("/collections/{collection}/items", body.finish())
+}
+
+pub fn Actor.add_recording(self, collection: Int, title: Str) -> Text {
+  @try_add(collection, "recording", title).text_at("id")
+}
+
+pub fn Actor.add_transcript(self, collection: Int, title: Str, source: Str) -> Text {
+  @try_add(collection, "transcript", title, source).text_at("id")
+}
