@@ -13,6 +13,7 @@ import server/row
 import server/row_ids { Id }
 import server/tables
 import server/verbs
+import ./consent { Conditions }
 
 // ## Callers
 
@@ -82,6 +83,18 @@ pub data Profile is Json, Row { id: Int, name: Text, kind: Kind }
 
 // Everyone who is signed in may see who takes part.
 pub fn directory() -> sql.Rows<Profile> { "select id, name, kind from {Parties.rows()}" }
+
+pub data PartyConditions is Row { id: Int, conditions: Conditions }
+
+// Conditions are no secret, since those who ask for an item need to know them.
+pub fn all_conditions() -> sql.Rows<PartyConditions> {
+  "select id, allowed, refused, terms from {Parties.rows()}"
+}
+
+pub fn own_conditions(me: Party) -> sql.Writable<Parties, sql.Everyone> {
+  me.check_can_hold()
+  Parties.rows().where("id = {me.id}")
+}
 
 // ## Collections
 

@@ -73,5 +73,17 @@ pub Migrations is db.Schema {
                where source.id = item.source_id order by 1)
         """,
     ),
+    db.step(
+      "add_conditions",
+      """
+        alter table party
+          add allowed text[] not null default array[]::text[],
+          add refused text[] not null default array[]::text[],
+          add terms text[] not null default array[]::text[];
+        alter table custody
+          add ask_first text[] not null default array[]::text[],
+          add extra_terms text[] not null default array[]::text[]
+        """,
+    ),
   ]
 }

@@ -11,6 +11,7 @@ import server/db { Db, Tx }
 import server/http
 import ./access
 import ./collections
+import ./conditions
 import ./database
 import ./items
 import ./parties
@@ -19,6 +20,7 @@ fn add_routes(edit router: http.Router<Text>) {
   parties.add_routes(edit router)
   collections.add_routes(edit router)
   items.add_routes(edit router)
+  conditions.add_routes(edit router)
   router.health("/healthz", () => true)
 }
 

@@ -1,0 +1,53 @@
+// Each custodian enters its own conditions, and may add restrictions to them for one collection.
+import error
+import server/db { Tx }
+import server/http { SignedIn }
+import server/verbs { Verbs }
+import ./access { Party }
+import ./consent { Conditions, Purpose, Restrictions }
+
+pub fn add_routes(edit router: http.Router<Text>) {
+  router.change("PUT /conditions", set_conditions)
+  router.query(
+    "GET /parties/:id/conditions",
+    (_: SignedIn<Text>, edit tx: Tx, id: Int) => of_party(edit tx, id),
+  )
+  router.change("PUT /collections/:id/restrictions", set_restrictions)
+  router.query("GET /collections/:id/restrictions", show_restrictions)
+}
+
+fn set_conditions(me: Party, edit tx: Tx, new: Conditions) {
+  profile = access.own_conditions(me)
+  error.check(
+    not new.allowed.any(purpose => new.refused.has(purpose)),
+    "A purpose can't be both allowed and refused.",
+  )
+
+  tx.must_change("""
+    update {profile}
+    set allowed = {without_repeats(new.allowed)}::text[], refused = {without_repeats(new.refused)}::text[],
+      terms = {new.terms}::text[]
+    """)
+}
+
+fn without_repeats(purposes: [Purpose]) -> List<Purpose> {
+  Purpose.all.filter(each => purposes.has(each))
+}
+
+pub fn of_party(edit tx: Tx, id: Int) -> Conditions {
+  error.found(tx.find<access.PartyConditions>(access.all_conditions(), id)).conditions
+}
+
+fn set_restrictions(me: Party, edit tx: Tx, id: Int, new: Restrictions) {
+  tx.must_change("""
+    update {access.own_custody(me)}
+    set ask_first = {without_repeats(new.ask_first)}::text[], extra_terms = {new.extra_terms}::text[]
+    where collection_id = {id}
+    """)
+}
+
+fn show_restrictions(me: Party, edit tx: Tx, id: Int) -> Restrictions {
+  error.found(
+    tx.one<Restrictions>("select * from {access.own_custody(me)} where collection_id = {id}")
+  )
+}
