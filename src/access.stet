@@ -13,7 +13,7 @@ import server/row
 import server/row_ids { Id }
 import server/tables
 import server/verbs
-import ./consent { Conditions }
+import ./consent { Conditions, Custodian, Decision }
 
 // ## Callers
 
@@ -129,10 +129,16 @@ pub fn start_collection(edit tx: Tx, me: Party, title: Str) -> Int {
   id
 }
 
-pub data Holding is Row { collection_id: Int, party_id: Int }
+pub data Holding is Row { collection_id: Int, party_id: Int, custodian: Custodian }
 
-// Who holds each collection. Only show this for one that the caller has reached in another way.
-pub fn holdings() -> sql.Rows<Holding> { "select collection_id, party_id from {Custody.rows()}" }
+// Who holds each collection, and on what conditions. Only show this for one that the caller has
+// reached in another way.
+pub fn holdings() -> sql.Rows<Holding> {
+  """
+    select collection_id, party_id, ask_first, extra_terms, allowed, refused, terms
+    from {Custody.rows()} join {Parties.rows()} on party.id = custody.party_id
+    """
+}
 
 // ## Items
 
@@ -152,4 +158,45 @@ pub type ItemId = Id<Items>
 
 pub fn held_items(me: Party) -> sql.Writable<Items, sql.Everyone> {
   Items.rows().restrict_to("collection_id in (select custody.collection_id from {own_custody(me)})")
+}
+
+pub data Place is Row { id: ItemId, collection_id: Int, record_id: ItemId }
+
+// Where each item is, with none of its text.
+pub fn places() -> sql.Rows<Place> { "select id, collection_id, record_id from {Items.rows()}" }
+
+// For a use that every custodian allows. package.stet lets only uses.stet call this.
+pub fn item_to_open(id: ItemId) -> sql.Rows<Items> { Items.rows().where("id = {id}").read_only() }
+
+// ## Uses
+
+pub type Uses {}
+
+Uses is tables.Shared {
+  name = "item_use"
+  fixed = ["item_id", "user_id", "purpose", "note"]
+}
+
+pub type UseDecisions {}
+UseDecisions is tables.Shared { name = "decision" }
+
+pub fn own_uses(me: Party) -> sql.Writable<Uses, sql.Everyone> {
+  Uses.rows().restrict_to("user_id = {me.id}")
+}
+
+pub fn visible_uses(me: Party) -> sql.Rows<Uses> {
+  Uses.rows()
+    .where_any(["user_id = {me.id}", "item_id in (select item.id from {held_items(me)})"])
+    .read_only()
+}
+
+pub fn own_decisions(me: Party) -> sql.Writable<UseDecisions, sql.Everyone> {
+  UseDecisions.rows().restrict_to("party_id = {me.id}")
+}
+
+pub data Decided is Row { use_id: Int, party_id: Int, decision: Decision }
+
+// Only show these for a use that the caller has reached in another way.
+pub fn decisions() -> sql.Rows<Decided> {
+  "select use_id, party_id, decision from {UseDecisions.rows()}"
 }

@@ -4,7 +4,7 @@ import server/db { Tx }
 import server/http { SignedIn }
 import server/verbs { Verbs }
 import ./access { Party }
-import ./consent { Conditions, Purpose, Restrictions }
+import ./consent { Conditions, Custodians, Purpose, Restrictions }
 
 pub fn add_routes(edit router: http.Router<Text>) {
   router.change("PUT /conditions", set_conditions)
@@ -50,4 +50,19 @@ fn show_restrictions(me: Party, edit tx: Tx, id: Int) -> Restrictions {
   error.found(
     tx.one<Restrictions>("select * from {access.own_custody(me)} where collection_id = {id}")
   )
+}
+
+// Returns the custodians of each of these collections, by the collection's id.
+pub fn load_custodians(edit tx: Tx, collection_ids: [Int]) -> Map<Int, Custodians> {
+  holdings = tx.all<access.Holding>("""
+    select * from {access.holdings()} holding
+    where collection_id = any({collection_ids}) order by party_id
+    """)
+
+  var by_collection = Map<Int, Custodians>()
+  for each in holdings {
+    by_collection.get_or_insert(each.collection_id, Map()).put(each.party_id, each.custodian)
+  }
+
+  by_collection
 }

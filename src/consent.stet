@@ -41,6 +41,8 @@ pub type Consent = allowed | awaiting | refused
 pub Consent is Json
 pub Consent is Row
 
+pub fn Custodian.terms(self) -> List<Text> { @conditions.terms + @restrictions.extra_terms }
+
 pub fn Custodian.allows_without_asking(self, purpose: Purpose) -> Bool {
   @conditions.allowed.has(purpose)
     and not @conditions.refused.has(purpose)

@@ -85,5 +85,24 @@ pub Migrations is db.Schema {
           add extra_terms text[] not null default array[]::text[]
         """,
     ),
+    db.step(
+      "create_use",
+      """
+        create table item_use (
+          id bigserial primary key,
+          item_id uuid not null references item,
+          user_id bigint not null references party,
+          purpose text not null,
+          note text not null,
+          requested_at timestamptz not null default now());
+        create unique index use_is_asked_once on item_use (item_id, user_id, purpose);
+        create index use_by_user on item_use (user_id, id);
+        create table decision (
+          use_id bigint not null references item_use,
+          party_id bigint not null references party,
+          decision text not null,
+          primary key (use_id, party_id))
+        """,
+    ),
   ]
 }

@@ -15,12 +15,14 @@ import ./conditions
 import ./database
 import ./items
 import ./parties
+import ./uses
 
 fn add_routes(edit router: http.Router<Text>) {
   parties.add_routes(edit router)
   collections.add_routes(edit router)
   items.add_routes(edit router)
   conditions.add_routes(edit router)
+  uses.add_routes(edit router)
   router.health("/healthz", () => true)
 }
 

@@ -64,3 +64,25 @@ pub fn Actor.add_recording(self, collection: Int, title: Str) -> Text {
 pub fn Actor.add_transcript(self, collection: Int, title: Str, source: Str) -> Text {
   @try_add(collection, "transcript", title, source).text_at("id")
 }
+
+pub fn Actor.set_conditions(self, allowed: [Str], refused: [Str] = [], terms: [Str] = []) {
+  body = json.object().put("allowed", allowed).put("refused", refused).put("terms", terms)
+  expect @put("/conditions", body.finish()).status() == 204
+}
+
+pub fn Actor.try_ask(self, item: Str, purpose: Str) -> Reply {
+  @post("/items/{item}/uses", json.object().put("purpose", purpose).put("note", "Please").finish())
+}
+
+pub fn Actor.ask(self, item: Str, purpose: Str) -> Int { @try_ask(item, purpose).int_at("id") }
+
+pub fn Actor.decide(self, use_id: Int, decision: Str) -> Reply {
+  @put("/uses/{use_id}/decision", json.object().put("decision", decision).finish())
+}
+
+pub fn Actor.can_open(self, use_id: Int) -> Bool {
+  reply = @get("/uses/{use_id}/content")
+  if reply.status() == 200 { return true }
+  expect reply.status() == 403 and not reply.contains("Content of")
+  false
+}

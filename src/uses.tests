@@ -1,0 +1,62 @@
+import keys
+import server/scenarios
+import ./scene { Actor, enrol, test_keys, with_server }
+
+with scenarios
+with Keys, keys.KeyChecks = test_keys()
+
+// Returns an archive, a user, and a recording that the archive holds.
+fn set_up() -> (Actor, Actor, Text) {
+  archive = enrol("Archive", "institution")
+  waiata = archive.add_recording(archive.start_collection("Tapes"), "Waiata")
+  (archive, enrol("Tom", "user"), waiata)
+}
+
+test "a use is available from its approval until it's revoked" {
+  with_server(() => {
+    (archive, tom, waiata) = set_up()
+    study = tom.ask(waiata, "research")
+    expect not tom.can_open(study) and not tom.get("/uses").contains("Waiata")
+    expect tom.try_ask(waiata, "research").text_at("code") == "already_requested"
+    expect tom.decide(study, "approved").status() == 403
+    expect archive.decide(study, "granted_before").status() == 400
+
+    expect archive.decide(study, "approved").text_at("status") == "allowed"
+    expect tom.get("/uses/{study}/content").text_at("content") == "Content of Waiata"
+    expect archive.get("/uses?item_id={waiata}").text_at("items.0.user_name") == "Tom"
+
+    expect archive.decide(study, "refused").text_at("status") == "refused"
+    expect not tom.can_open(study)
+  })
+}
+
+test "conditions answer a request, and a change to them takes effect at once" {
+  with_server(() => {
+    (archive, tom, waiata) = set_up()
+    archive.set_conditions(["teaching"], ["commercial"], ["Name the singer."])
+    (lesson, advert) = (tom.ask(waiata, "teaching"), tom.ask(waiata, "commercial"))
+    expect tom.get("/uses/{lesson}/content").json_at("terms") == `["Name the singer."]`
+    expect tom.get("/uses/{advert}").text_at("status") == "refused"
+    expect archive.decide(advert, "approved").text_at("code") == "against_conditions"
+
+    _ = archive.put("/collections/1/restrictions", `{"ask_first":["teaching"],"extra_terms":[]}`)
+    expect not tom.can_open(lesson)
+    _ = archive.decide(lesson, "approved")
+    expect tom.can_open(lesson)
+    archive.set_conditions([], ["teaching"])
+    expect not tom.can_open(lesson)
+  })
+}
+
+test "a stranger can't see, decide or borrow a use" {
+  with_server(() => {
+    (archive, tom, waiata) = set_up()
+    (study, museum) = (tom.ask(waiata, "research"), enrol("Museum", "institution"))
+    _ = archive.decide(study, "approved")
+    expect museum.get("/uses").int_at("items.size") == 0
+    expect museum.get("/uses/{study}").status() == 404
+    expect museum.get("/uses/{study}/content").status() == 404
+    expect museum.decide(study, "refused").status() == 404
+    expect tom.try_ask("00000000-0000-4000-8000-000000000000", "research").status() == 404
+  })
+}
