@@ -184,10 +184,17 @@ pub fn own_uses(me: Party) -> sql.Writable<Uses, sql.Everyone> {
   Uses.rows().restrict_to("user_id = {me.id}")
 }
 
-pub fn visible_uses(me: Party) -> sql.Rows<Uses> {
-  Uses.rows()
-    .where_any(["user_id = {me.id}", "item_id in (select item.id from {held_items(me)})"])
-    .read_only()
+pub fn visible_uses(me: Party) -> sql.Writable<Uses, sql.Everyone> {
+  Uses.rows().where_any(["user_id = {me.id}", "item_id in (select item.id from {held_items(me)})"])
+}
+
+// Asking again starts with no approvals, but it mustn't be a way to shake off a refusal.
+pub fn carry_objections(edit tx: Tx, from_use: Int, to_use: Int) {
+  objections = tx.all<Decided>("""
+    select {to_use} as use_id, party_id, decision from {UseDecisions.rows()}
+    where use_id = {from_use} and decision in ('refused', 'not_granted_before')
+    """)
+  _ = tx.insert_all(UseDecisions.rows(), objections)
 }
 
 pub fn own_decisions(me: Party) -> sql.Writable<UseDecisions, sql.Everyone> {

@@ -104,5 +104,18 @@ pub Migrations is db.Schema {
           primary key (use_id, party_id))
         """,
     ),
+
+    // A withdrawn use is replaced when it's asked for again.
+    db.step(
+      "add_use_state",
+      """
+        alter table item_use add state text not null default 'live'
+          check (state in ('live', 'withdrawn', 'replaced'));
+        drop index use_is_asked_once;
+        create unique index use_is_asked_once on item_use (item_id, user_id, purpose)
+          where state <> 'replaced';
+        create index use_by_item on item_use (item_id, id)
+        """,
+    ),
   ]
 }

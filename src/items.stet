@@ -80,9 +80,13 @@ fn held_by(me: Party) -> sql.Rows<Item> {
     """
 }
 
+pub fn find(me: Party, edit tx: Tx, id: ItemId) -> Item {
+  error.found(tx.find<Item>(held_by(me), id))
+}
+
 // Returns a record that the caller holds. Its transcripts and descriptions don't count as records.
 pub fn find_record(me: Party, edit tx: Tx, id: ItemId) -> Item {
-  item = error.found(tx.find<Item>(held_by(me), id))
+  item = find(me, edit tx, id)
   if item.kind.has_source { fail not_a_record() }
   item
 }
@@ -103,7 +107,7 @@ fn list_items(me: Party, edit tx: Tx, filter: Filter, paging: owned.Wanted<100>)
 data WholeItem is Json { item: format.Flat<Item>, content: Text }
 
 fn show_item(me: Party, edit tx: Tx, id: ItemId) -> WholeItem {
-  item = error.found(tx.find<Item>(held_by(me), id))
+  item = find(me, edit tx, id)
   content =
     row.required(tx.one<Text>("select content from {access.held_items(me)} where id = {id}"))
   WholeItem { item: format.Flat(item), content }

@@ -33,6 +33,7 @@ pub fn enrol(name: Str, kind: Str) -> Actor {
 }
 
 pub fn Actor.get(self, path: Str) -> Reply { @client.get(path) }
+pub fn Actor.delete(self, path: Str) -> Reply { @client.delete(path) }
 pub fn Actor.put(self, path: Str, body: Str) -> Reply { @client.put(path, body) }
 pub fn Actor.post(self, path: Str, body: Str = "") -> Reply { @client.post(path, body) }
 

@@ -11,30 +11,66 @@ import server/verbs { Verbs }
 import ./access { ItemId, Party }
 import ./conditions
 import ./consent { Consent, Custodians, Decision, Decisions, Purpose }
+import ./items
 
 pub fn add_routes(edit router: http.Router<Text>) {
   router.change("POST /items/:id/uses", request_use)
+  router.change("POST /items/:id/permissions", record_permission)
   router.query("GET /uses", list_uses)
   router.query("GET /uses/:id", show_use)
+  router.change("DELETE /uses/:id", withdraw)
   router.change("PUT /uses/:id/decision", decide)
   router.query("GET /uses/:id/content", open_item)
 }
 
 pub type Note = Text where it.char_count() <= 4000
 
+type Status = allowed | awaiting | refused | withdrawn
+
 data NewUse is Json { purpose: Purpose, note: Note }
-data Outcome is Json { id: Int, status: Consent }
+data Outcome is Json { id: Int, status: Status }
 
 fn request_use(me: Party, edit tx: Tx, id: ItemId, new: NewUse) -> Created<Outcome> {
   _ = error.found(tx.find<access.Place>(access.places(), id))
-  use_id = tx.execute_one<Int>("""
-    insert into {access.own_uses(me)} (item_id, user_id, purpose, note)
-    values ({id}, {me.id}, {new.purpose}, {new.note})
+  Created(outcome(me, edit tx, add_use(me, edit tx, id, me.id, new)))
+}
+
+data NewPermission is Json { user_id: Int, purpose: Purpose, note: Note }
+
+// Enters a permission that a custodian gave outside the service. It's only that custodian's
+// approval.
+fn record_permission(me: Party, edit tx: Tx, id: ItemId, new: NewPermission) -> Created<Outcome> {
+  _ = items.find(me, edit tx, id)
+  user = tx.find<access.Profile>(access.directory(), new.user_id)
+  _ = error.check_field("user_id", user, "isn't a party")
+  use_id = add_use(me, edit tx, id, new.user_id, NewUse { purpose: new.purpose, note: new.note })
+  Created(decide(me, edit tx, use_id, NewDecision { decision: :approved }))
+}
+
+fn add_use(me: Party, edit tx: Tx, item_id: ItemId, user_id: Int, new: NewUse) -> Int {
+  uses = access.visible_uses(me)
+  replaced = tx.execute_one<Int>("""
+    update {uses} set state = 'replaced'
+    where item_id = {item_id} and user_id = {user_id} and purpose = {new.purpose}
+      and state = 'withdrawn'
+    returning id
+    """)
+
+  id = tx.execute_one<Int>("""
+    insert into {uses} (item_id, user_id, purpose, note)
+    values ({item_id}, {user_id}, {new.purpose}, {new.note})
     on conflict do nothing returning id
     """)
     else fail error.conflict("That use has already been asked for.", code: "already_requested")
 
-  Created(outcome(me, edit tx, use_id))
+  if replaced is some(earlier) { access.carry_objections(edit tx, earlier, id) }
+  id
+}
+
+fn withdraw(me: Party, edit tx: Tx, id: Int) {
+  tx.must_change(
+    "update {access.own_uses(me)} set state = 'withdrawn' where id = {id} and state = 'live'"
+  )
 }
 
 fn outcome(me: Party, edit tx: Tx, id: Int) -> Outcome {
@@ -51,17 +87,52 @@ data Use is Row {
   purpose: Purpose,
   note: Text,
   requested_at: Moment,
+  is_live: Bool,
 }
 
 fn seen_by(me: Party) -> sql.Rows<Use> {
   """
     select item_use.id, item_use.item_id, place.collection_id, item_use.user_id, item_use.purpose,
-      item_use.note, item_use.requested_at, profile.name as user_name,
+      item_use.note, item_use.requested_at, item_use.state = 'live' as is_live,
+      profile.name as user_name,
       (select item.title from {access.held_items(me)} where item.id = item_use.item_id) as item_title
     from {access.visible_uses(me)}
     join {access.places()} place on place.id = item_use.item_id
     join {access.directory()} profile on profile.id = item_use.user_id
     """
+}
+
+data UseId is Row { id: Int }
+
+// The uses for which `Custodian.consent` says that the caller is still to answer. It's said again
+// in SQL so that the list can be paged, and it decides nothing about access.
+fn awaiting(me: Party) -> sql.Rows<UseId> {
+  """
+    select item_use.id
+    from {access.visible_uses(me)}
+    join {access.places()} place on place.id = item_use.item_id
+    join {access.holdings()} mine
+      on mine.collection_id = place.collection_id and mine.party_id = {me.id}
+    left join {access.decisions()} decided
+      on decided.use_id = item_use.id and decided.party_id = {me.id}
+    where item_use.state = 'live' and item_use.purpose <> all(mine.refused) and case
+      when decided.decision is null
+        then item_use.purpose <> all(mine.allowed) or item_use.purpose = any(mine.ask_first)
+      when decided.decision = 'granted_before' then item_use.purpose <> all(mine.allowed)
+      else decided.decision = 'not_granted_before' end
+    """
+}
+
+fn Use.status(self, custodians: Custodians, decisions: Decisions) -> Status {
+  claim (result is :allowed)
+    == (@is_live and consent.joint(custodians, @purpose, decisions) is :allowed)
+
+  if not @is_live { return :withdrawn }
+  match consent.joint(custodians, @purpose, decisions) {
+    :allowed => :allowed
+    :awaiting => :awaiting
+    :refused => :refused
+  }
 }
 
 // Returns the decisions on each of these uses, by the use's id.
@@ -88,7 +159,7 @@ data UseView is Json {
   purpose: Purpose,
   note: Text,
   requested_at: Moment,
-  status: Consent,
+  status: Status,
   custodians: List<Answer>,
 }
 
@@ -102,7 +173,7 @@ fn Use.view(self, custodians: Custodians, decisions: Decisions) -> UseView {
     purpose: @purpose,
     note: @note,
     requested_at: @requested_at,
-    status: consent.joint(custodians, @purpose, decisions),
+    status: @status(custodians, decisions),
     custodians: custodians.map((party_id, custodian) => {
       decision = decisions.get(party_id)
       Answer { party_id, consent: custodian.consent(@purpose, decision), decision }
@@ -116,12 +187,16 @@ fn views(edit tx: Tx, found: [Use]) -> List<UseView> {
   found.map(each => each.view(custodians[each.collection_id], decisions[each.id]))
 }
 
-data Filter is http.Query { item_id: ItemId?, user_id: Int? }
+data Filter is http.Query { item_id: ItemId?, user_id: Int?, awaiting: Bool = false }
 
 fn list_uses(me: Party, edit tx: Tx, filter: Filter, paging: owned.Wanted<100>) -> Page<UseView> {
   var rows = seen_by(me)
   if filter.item_id is some(id) { rows = rows.where("item_id = {id}") }
   if filter.user_id is some(id) { rows = rows.where("user_id = {id}") }
+  if filter.awaiting {
+    rows = rows.where("id in (select open.id from {awaiting(me)} open)")
+  }
+
   page = tx.page<Use>(rows, "id", paging.page())
   Page { items: views(edit tx, page.items), next: page.next }
 }
@@ -137,6 +212,9 @@ data NewDecision is Json { decision: Verdict }
 fn decide(me: Party, edit tx: Tx, id: Int, new: NewDecision) -> Outcome {
   wanted = error.found(tx.find<Use>(seen_by(me), id))
   if wanted.item_title is none { fail error.forbidden("Only a custodian can decide.") }
+  if not wanted.is_live {
+    fail error.conflict("That use was withdrawn.", code: "withdrawn")
+  }
 
   decision: Decision = match new.decision {
     :approved => :approved
@@ -163,8 +241,11 @@ fn open_item(me: Party, edit tx: Tx, id: Int) -> Opened {
   wanted = error.found(tx.find<Use>(seen_by(me).where("user_id = {me.id}"), id))
   custodians = conditions.load_custodians(edit tx, [wanted.collection_id])[wanted.collection_id]
   decisions = load_decisions(edit tx, [id])[id]
-  if consent.joint(custodians, wanted.purpose, decisions) is not :allowed {
-    fail error.forbidden("Not every custodian allows this use.", code: "not_allowed")
+  if wanted.status(custodians, decisions) is not :allowed {
+    fail error.forbidden(
+      "This use is withdrawn, or not every custodian allows it.",
+      code: "not_allowed",
+    )
   }
 
   item = row.required(

@@ -60,3 +60,49 @@ test "a stranger can't see, decide or borrow a use" {
     expect tom.try_ask("00000000-0000-4000-8000-000000000000", "research").status() == 404
   })
 }
+
+test "asking again loses an approval, and keeps a refusal" {
+  with_server(() => {
+    (archive, tom, waiata) = set_up()
+    archive.set_conditions(["teaching"])
+    (study, lesson) = (tom.ask(waiata, "research"), tom.ask(waiata, "teaching"))
+    _ = archive.decide(study, "approved")
+    _ = archive.decide(lesson, "refused")
+
+    expect archive.delete("/uses/{study}").status() == 404
+    for id in [study, lesson] { expect tom.delete("/uses/{id}").status() == 204 }
+    expect not tom.can_open(study)
+    expect archive.decide(study, "approved").text_at("code") == "withdrawn"
+
+    expect tom.try_ask(waiata, "research").text_at("status") == "awaiting"
+    expect tom.try_ask(waiata, "teaching").text_at("status") == "refused"
+    expect archive.get("/uses/{study}").text_at("status") == "withdrawn"
+  })
+}
+
+test "a custodian enters a permission that it gave earlier" {
+  with_server(() => {
+    (archive, tom, waiata) = set_up()
+    path = "/items/{waiata}/permissions"
+    body = `{"user_id":2,"purpose":"publication","note":"By letter, 1998"}`
+    expect tom.post(path, body).status() == 404
+    expect archive.post(path, body.replace(":2,", ":9,")).status() == 400
+    expect tom.can_open(archive.post(path, body).int_at("id"))
+  })
+}
+
+test "a custodian sees just the requests that await it" {
+  with_server(() => {
+    (archive, tom, waiata) = set_up()
+    archive.set_conditions(["teaching"], ["commercial"])
+    ids = ["teaching", "commercial", "research", "exhibition", "publication"].map(
+      purpose => tom.ask(waiata, purpose)
+    )
+    _ = archive.decide(ids[2], "approved")
+    _ = tom.delete("/uses/{ids[3]}")
+
+    waiting = archive.get("/uses?awaiting=true")
+    expect waiting.int_at("items.size") == 1 and waiting.int_at("items.0.id") == ids[4]
+    expect tom.get("/uses?awaiting=true").int_at("items.size") == 0
+  })
+}
