@@ -207,3 +207,32 @@ pub data Decided is Row { use_id: Int, party_id: Int, decision: Decision }
 pub fn decisions() -> sql.Rows<Decided> {
   "select use_id, party_id, decision from {UseDecisions.rows()}"
 }
+
+// ## Concerns
+
+pub data Concern is Row { record_id: ItemId, named_by: Int, community_id: Int }
+Concern is tables.Shared { name = "concern" }
+
+pub fn own_concerns(me: Party) -> sql.Writable<Concern, sql.Everyone> {
+  Concern.rows().restrict_to("named_by = {me.id}")
+}
+
+// Only show these for a record that the caller has reached in another way.
+pub fn concerns() -> sql.Rows<Concern> { Concern.rows().read_only() }
+
+// What may be shown of an item to a community that it concerns, which is all but its content.
+pub data Label is Row {
+  id: ItemId,
+  collection_id: Int,
+  source_id: ItemId?,
+  kind: Text,
+  title: Text,
+  added_at: Moment,
+}
+
+pub fn records_about(me: Party) -> sql.Rows<Label> {
+  """
+    select id, collection_id, source_id, kind, title, added_at from {Items.rows()}
+    where id in (select concern.record_id from {Concern.rows()} where concern.community_id = {me.id})
+    """
+}

@@ -117,5 +117,16 @@ pub Migrations is db.Schema {
         create index use_by_item on item_use (item_id, id)
         """,
     ),
+    db.step(
+      "create_concern",
+      """
+        create table concern (
+          record_id uuid not null references item,
+          named_by bigint not null references party,
+          community_id bigint not null references party,
+          primary key (record_id, named_by, community_id));
+        create index concern_by_community on concern (community_id, record_id)
+        """,
+    ),
   ]
 }

@@ -11,6 +11,7 @@ import server/db { Db, Tx }
 import server/http
 import ./access
 import ./collections
+import ./concerns
 import ./conditions
 import ./database
 import ./items
@@ -23,6 +24,7 @@ fn add_routes(edit router: http.Router<Text>) {
   items.add_routes(edit router)
   conditions.add_routes(edit router)
   uses.add_routes(edit router)
+  concerns.add_routes(edit router)
   router.health("/healthz", () => true)
 }
 

@@ -87,3 +87,8 @@ pub fn Actor.can_open(self, use_id: Int) -> Bool {
   expect reply.status() == 403 and not reply.contains("Content of")
   false
 }
+
+pub fn Actor.name(self, record: Str, community_ids: [Int]) {
+  body = json.object().put("community_ids", community_ids).finish()
+  expect @put("/items/{record}/concerns", body).status() == 204
+}
