@@ -1,0 +1,137 @@
+// What a community inherits when it takes over from a custodian. The giver may leave, so whatever
+// the giver was holding back, the community goes on holding back until it decides otherwise.
+import ./consent { Conditions, Custodian, Custodians, Decision, Decisions, Purpose, Restrictions }
+
+// A change of one collection's custodians. The recipient may already be one of them.
+pub data Succession {
+  before: Custodians,
+  giver: Int,
+  recipient: Int,
+  recipient_conditions: Conditions,
+  giver_stays: Bool,
+} where before.has(giver) and giver != recipient
+
+// The recipient, before it has inherited anything.
+fn Succession.heir(self) -> Custodian {
+  @before.get(@recipient) else Custodian {
+    conditions: @recipient_conditions,
+    restrictions: Restrictions { ask_first: [], extra_terms: [] },
+  }
+}
+
+fn inherit(heir: Custodian, giver: Custodian) -> Custodian {
+  claim result.conditions == heir.conditions
+  claim every purpose: Purpose {
+    result.restrictions.ask_first.has(purpose)
+      == (heir.restrictions.ask_first.has(purpose) or not giver.allows_without_asking(purpose))
+  }
+
+  // No term is dropped.
+  claim every term in heir.restrictions.extra_terms { result.restrictions.extra_terms.has(term) }
+  claim every term in giver.conditions.terms { result.restrictions.extra_terms.has(term) }
+  claim every term in giver.restrictions.extra_terms { result.restrictions.extra_terms.has(term) }
+
+  own = heir.restrictions
+  Custodian {
+    conditions: heir.conditions,
+    restrictions: Restrictions {
+      ask_first: Purpose.all.filter(
+        each => own.ask_first.has(each) or not giver.allows_without_asking(each)
+      ),
+      extra_terms: own.extra_terms + giver.terms().filter(term => not own.extra_terms.has(term)),
+    },
+  }
+}
+
+pub fn Succession.custodians(self) -> Custodians {
+  // The recipient joins, and nobody else does. Nobody leaves but the giver.
+  claim every id: Int {
+    result.has(id) == (id == @recipient or (@before.has(id) and (id != @giver or @giver_stays)))
+  }
+
+  claim every id, custodian in result { id == @recipient or @before.get(id) == some(custodian) }
+
+  var after = copy @before
+  if not @giver_stays { _ = after.swap_remove(@giver) }
+  after.put(@recipient, inherit(@heir(), @before[@giver]))
+  after
+}
+
+fn Succession.inherited_decision(self, purpose: Purpose, decisions: Decisions) -> Decision? {
+  own = if @before.has(@recipient) { decisions.get(@recipient) } else { none }
+  if own is some(:refused) { return own }
+  if @before[@giver].consent(purpose, decisions.get(@giver)) is not :allowed {
+    return :not_granted_before
+  }
+
+  // A recipient that had already decided, or had chosen to be asked, is left as it was.
+  if own is not none or @heir().restrictions.ask_first.has(purpose) { own } else { :granted_before }
+}
+
+// Returns the decisions that one use has afterward.
+pub fn Succession.decisions(self, purpose: Purpose, decisions: Decisions) -> Decisions {
+  var after = copy decisions
+  if not @giver_stays { _ = after.swap_remove(@giver) }
+  match @inherited_decision(purpose, decisions) {
+    some(decision) => after.put(@recipient, decision)
+    none => _ = after.swap_remove(@recipient)
+  }
+
+  after
+}
+
+// A use that's allowed after a transfer was allowed before it.
+pub proof fn never_widens_a_use(change: Succession, purpose: Purpose, decisions: Decisions) {
+  claim if consent.joint(change.custodians(), purpose, change.decisions(purpose, decisions))
+      is :allowed {
+    consent.joint(change.before, purpose, decisions) is :allowed
+  }
+
+  after = change.custodians()
+  decided = change.decisions(purpose, decisions)
+  if consent.joint(after, purpose, decided) is :allowed {
+    prove after[change.recipient].consent(purpose, decided.get(change.recipient)) is :allowed
+    prove every id, custodian in change.before {
+      custodian.consent(purpose, decisions.get(id)) is :allowed
+    } by {
+      if id != change.giver and id != change.recipient {
+        prove after.get(id) == some(custodian) and decided.get(id) == decisions.get(id)
+      }
+    }
+  }
+}
+
+// Nor does it open an item to requests that haven't been made yet.
+pub proof fn never_widens_new_requests(change: Succession, purpose: Purpose) {
+  claim if consent.joint(change.custodians(), purpose, Map()) is :allowed {
+    consent.joint(change.before, purpose, Map()) is :allowed
+  }
+}
+
+// A use that was allowed goes on exactly if the new custodian's own conditions allow its purpose.
+pub proof fn reopens_permissions(change: Succession, purpose: Purpose, decisions: Decisions) {
+  require not change.before.has(change.recipient)
+  require consent.joint(change.before, purpose, decisions) is :allowed
+
+  claim consent.joint(change.custodians(), purpose, change.decisions(purpose, decisions))
+    == if change.recipient_conditions.refused.has(purpose) {
+      :refused
+    } else if change.recipient_conditions.allowed.has(purpose) {
+      :allowed
+    } else {
+      :awaiting
+    }
+
+  after = change.custodians()
+  decided = change.decisions(purpose, decisions)
+  prove change.before[change.giver].consent(purpose, decisions.get(change.giver)) is :allowed
+  prove decided.get(change.recipient) is some(:granted_before)
+  prove after[change.recipient].conditions == change.recipient_conditions
+  prove every id, custodian in after {
+    id == change.recipient or custodian.consent(purpose, decided.get(id)) is :allowed
+  } by {
+    if id != change.recipient {
+      prove change.before.get(id) == some(custodian) and decided.get(id) == decisions.get(id)
+    }
+  }
+}
