@@ -230,9 +230,41 @@ pub data Label is Row {
   added_at: Moment,
 }
 
+// Only show these for an item that the caller has reached in another way.
+pub fn labels() -> sql.Rows<Label> {
+  "select id, collection_id, source_id, kind, title, added_at from {Items.rows()}"
+}
+
 pub fn records_about(me: Party) -> sql.Rows<Label> {
-  """
-    select id, collection_id, source_id, kind, title, added_at from {Items.rows()}
-    where id in (select concern.record_id from {Concern.rows()} where concern.community_id = {me.id})
-    """
+  labels().where(
+    "id in (select concern.record_id from {Concern.rows()} where concern.community_id = {me.id})"
+  )
+}
+
+// ## Transfers
+
+pub type Transfers {}
+
+Transfers is tables.Shared {
+  name = "transfer"
+  fixed = ["collection_id", "giver_id", "recipient_id"]
+}
+
+pub type OfferedItems {}
+
+OfferedItems is tables.Shared {
+  name = "offered_item"
+  fixed = ["transfer_id", "item_id", "community_ids"]
+}
+
+pub fn own_transfers(me: Party) -> sql.Writable<Transfers, sql.Everyone> {
+  Transfers.rows().where_any(["giver_id = {me.id}", "recipient_id = {me.id}"])
+}
+
+// A withdrawn offer may have gone to the wrong community, so that no longer sees what was in it.
+pub fn offered_items(me: Party) -> sql.Writable<OfferedItems, sql.Everyone> {
+  OfferedItems.rows().where("""
+    transfer_id in (select transfer.id from {own_transfers(me)}
+      where transfer.giver_id = {me.id} or transfer.state <> 'withdrawn')
+    """)
 }

@@ -128,5 +128,33 @@ pub Migrations is db.Schema {
         create index concern_by_community on concern (community_id, record_id)
         """,
     ),
+
+    // `community_ids` is whom the giver named for the item's record when it made the offer.
+    db.step(
+      "create_transfer",
+      """
+        create table transfer (
+          id bigserial primary key,
+          collection_id bigint not null references collection,
+          title text not null,
+          giver_id bigint not null references party,
+          recipient_id bigint not null references party check (recipient_id <> giver_id),
+          state text not null default 'open'
+            check (state in ('open', 'accepted', 'declined', 'withdrawn')),
+          offered_at timestamptz not null default now(),
+          closed_at timestamptz);
+        create unique index offer_is_open_once on transfer (collection_id, giver_id, recipient_id)
+          where state = 'open';
+        create index transfer_by_giver on transfer (giver_id, id);
+        create index transfer_by_recipient on transfer (recipient_id, id);
+        create table offered_item (
+          transfer_id bigint not null references transfer,
+          item_id uuid not null references item,
+          community_ids bigint[] not null,
+          primary key (transfer_id, item_id));
+        create index offered_item_by_item on offered_item (item_id)
+        """,
+    ),
+    db_rules.on_update("closed_transfer_is_final", "transfer", "old.state = 'open'"),
   ]
 }

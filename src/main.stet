@@ -16,6 +16,7 @@ import ./conditions
 import ./database
 import ./items
 import ./parties
+import ./transfers
 import ./uses
 
 fn add_routes(edit router: http.Router<Text>) {
@@ -25,6 +26,7 @@ fn add_routes(edit router: http.Router<Text>) {
   conditions.add_routes(edit router)
   uses.add_routes(edit router)
   concerns.add_routes(edit router)
+  transfers.add_routes(edit router)
   router.health("/healthz", () => true)
 }
 

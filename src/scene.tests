@@ -92,3 +92,12 @@ pub fn Actor.name(self, record: Str, community_ids: [Int]) {
   body = json.object().put("community_ids", community_ids).finish()
   expect @put("/items/{record}/concerns", body).status() == 204
 }
+
+pub fn Actor.try_offer(self, collection: Int, recipient: Actor) -> Reply {
+  body = json.object().put("recipient_id", recipient.id).finish()
+  @post("/collections/{collection}/transfers", body)
+}
+
+pub fn Actor.offer(self, collection: Int, recipient: Actor) -> Int {
+  @try_offer(collection, recipient).int_at("id")
+}
