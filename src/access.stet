@@ -268,3 +268,30 @@ pub fn offered_items(me: Party) -> sql.Writable<OfferedItems, sql.Everyone> {
       where transfer.giver_id = {me.id} or transfer.state <> 'withdrawn')
     """)
 }
+
+// ## Claims
+
+pub type Claims {}
+
+Claims is tables.Shared {
+  name = "claim"
+  fixed = ["record_id", "community_id", "is_sole"]
+}
+
+// This is the only way to write to a claim, so nobody but its claimant can remove one.
+pub fn own_claims(me: Party) -> sql.Writable<Claims, sql.Everyone> {
+  if me.kind is not :community { fail error.forbidden("Only a community can do that.") }
+  Claims.rows().restrict_to("community_id = {me.id}")
+}
+
+// Those who would have to settle a record's claims see them: its claimants, its custodians, and the
+// communities that they name.
+pub fn visible_claims(me: Party) -> sql.Rows<Claims> {
+  Claims.rows()
+    .where_any([
+      "record_id in (select claim.record_id from {Claims.rows()} where claim.community_id = {me.id})",
+      "record_id in (select item.id from {held_items(me)})",
+      "record_id in (select label.id from {records_about(me)} label)",
+    ])
+    .read_only()
+}

@@ -156,5 +156,19 @@ pub Migrations is db.Schema {
         """,
     ),
     db_rules.on_update("closed_transfer_is_final", "transfer", "old.state = 'open'"),
+    db.step(
+      "create_claim",
+      """
+        create table claim (
+          id bigserial primary key,
+          record_id uuid not null references item,
+          community_id bigint not null references party,
+          is_sole boolean not null,
+          statement text not null,
+          made_at timestamptz not null default now(),
+          unique (record_id, community_id));
+        create index claim_by_community on claim (community_id, id)
+        """,
+    ),
   ]
 }

@@ -10,6 +10,7 @@ import server/config
 import server/db { Db, Tx }
 import server/http
 import ./access
+import ./claims
 import ./collections
 import ./concerns
 import ./conditions
@@ -27,6 +28,7 @@ fn add_routes(edit router: http.Router<Text>) {
   uses.add_routes(edit router)
   concerns.add_routes(edit router)
   transfers.add_routes(edit router)
+  claims.add_routes(edit router)
   router.health("/healthz", () => true)
 }
 

@@ -101,3 +101,8 @@ pub fn Actor.try_offer(self, collection: Int, recipient: Actor) -> Reply {
 pub fn Actor.offer(self, collection: Int, recipient: Actor) -> Int {
   @try_offer(collection, recipient).int_at("id")
 }
+
+pub fn Actor.try_claim(self, record: Str, is_sole: Bool = false) -> Reply {
+  body = json.object().put("is_sole", is_sole).put("statement", "Our kuia speaks here.").finish()
+  @post("/items/{record}/claims", body)
+}

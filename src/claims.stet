@@ -1,0 +1,78 @@
+// A community can claim a record, whether or not its custodians name it. The service records the
+// claim and shows it to those involved. Only the claimant can withdraw it, and nobody can rule on
+// it.
+import error
+import json { Json }
+import sql { Row }
+import server/db { Page, Tx }
+import server/http { Created }
+import server/owned
+import server/verbs { Verbs }
+import ./access { ItemId, Party }
+import ./items
+import ./uses { Note }
+
+pub fn add_routes(edit router: http.Router<Text>) {
+  router.change("POST /items/:id/claims", make_claim)
+  router.query("GET /claims", list_claims)
+  router.change("DELETE /claims/:id", withdraw)
+}
+
+// A sole claim says that no other community should hold the record.
+data NewClaim is Json { is_sole: Bool, statement: Note }
+data Made is Json, Row { id: Int }
+
+fn make_claim(me: Party, edit tx: Tx, id: ItemId, new: NewClaim) -> Created<Made> {
+  mine = access.own_claims(me)
+  if error.found(tx.find<access.Place>(access.places(), id)).record_id != id {
+    fail items.not_a_record()
+  }
+
+  Created(
+    tx.execute_one<Made>("""
+      insert into {mine} (record_id, community_id, is_sole, statement)
+      values ({id}, {me.id}, {new.is_sole}, {new.statement})
+      on conflict do nothing returning id
+      """)
+      else fail error.conflict("You already claim that record.", code: "already_claimed")
+  )
+}
+
+data ClaimView is Json, Row {
+  id: Int,
+  record_id: ItemId,
+  community_id: Int,
+  is_sole: Bool,
+  statement: Text,
+  made_at: Moment,
+}
+
+data Filter is http.Query { record_id: ItemId?, awaiting: Bool = false }
+
+fn list_claims(
+  me: Party,
+  edit tx: Tx,
+  filter: Filter,
+  paging: owned.Wanted<100>,
+) -> Page<ClaimView> {
+  var rows = access.visible_claims(me)
+  if filter.record_id is some(id) { rows = rows.where("record_id = {id}") }
+
+  // Another's claim awaits a custodian until the claimant holds the record, or for as long as it's
+  // sole.
+  if filter.awaiting {
+    rows = rows.where("""
+      community_id <> {me.id} and exists (
+        select 1 from {access.held_items(me)} where item.id = claim.record_id
+          and (claim.is_sole or not exists (
+            select 1 from {access.holdings()} holding
+            where holding.collection_id = item.collection_id and holding.party_id = claim.community_id)))
+      """)
+  }
+
+  tx.page<ClaimView>(rows, "id", paging.page())
+}
+
+fn withdraw(me: Party, edit tx: Tx, id: Int) {
+  tx.must_change("delete from {access.own_claims(me)} where id = {id}")
+}
