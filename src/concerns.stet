@@ -9,6 +9,7 @@ import server/owned
 import server/verbs { Verbs }
 import ./access { Concern, ItemId, Party }
 import ./items { ItemKind }
+import ./placement { Names }
 
 pub fn add_routes(edit router: http.Router<Text>) {
   router.change("PUT /items/:id/concerns", name_communities)
@@ -35,11 +36,7 @@ fn name_communities(me: Party, edit tx: Tx, id: ItemId, new: Named) {
   }))
 }
 
-// The communities that each custodian names, by the custodian's id. One that names none is left
-// out.
-pub type Names = Map<Int, List<Int>>
-
-// Returns those for each of these records.
+// Returns whom the custodians name for each of these records.
 pub fn load(edit tx: Tx, record_ids: [ItemId]) -> Map<ItemId, Names> {
   rows = tx.all<Concern>("""
     select * from {access.concerns()} concern
