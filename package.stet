@@ -8,4 +8,5 @@ limits src/main.stet
   // One file says which rows a statement can reach. Plain SQL can reach any.
   only src/access may use server/tables
   only src/uses may use src/access.item_to_open
+  only src/handover may use src/access.for_handover
   nobody may use db.unchecked

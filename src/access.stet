@@ -295,3 +295,29 @@ pub fn visible_claims(me: Party) -> sql.Rows<Claims> {
     ])
     .read_only()
 }
+
+// ## Accepting a transfer
+
+pub data EveryRow {
+  collections: sql.Writable<Collections, sql.Everyone>,
+  custody: sql.Writable<Custody, sql.Everyone>,
+  items: sql.Writable<Items, sql.Everyone>,
+  concerns: sql.Writable<Concern, sql.Everyone>,
+  decisions: sql.Writable<UseDecisions, sql.Everyone>,
+  uses: sql.Rows<Uses>,
+  claims: sql.Rows<Claims>,
+}
+
+// An acceptance changes whose rows are whose, so it can't be held to one party's. package.stet lets
+// only handover.stet call this.
+pub fn for_handover() -> EveryRow {
+  EveryRow {
+    collections: Collections.rows(),
+    custody: Custody.rows(),
+    items: Items.rows(),
+    concerns: Concern.rows(),
+    decisions: UseDecisions.rows(),
+    uses: Uses.rows().read_only(),
+    claims: Claims.rows().read_only(),
+  }
+}

@@ -23,11 +23,16 @@ fn start_collection(me: Party, edit tx: Tx, new: NewCollection) -> Created<Start
   Created(Started { id: access.start_collection(edit tx, me, new.title) })
 }
 
-pub data Collection is Json, Row { id: Int, title: Text, custodian_ids: List<Int> }
+pub data Collection is Json, Row {
+  id: Int,
+  title: Text,
+  divided_from: Int?,
+  custodian_ids: List<Int>,
+}
 
 fn held_by(me: Party) -> sql.Rows<Collection> {
   """
-    select collection.id, collection.title,
+    select collection.id, collection.title, collection.divided_from,
       array(select holding.party_id from {access.holdings()} holding
         where holding.collection_id = collection.id order by 1) as custodian_ids
     from {access.held_collections(me)}

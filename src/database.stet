@@ -170,5 +170,26 @@ pub Migrations is db.Schema {
         create index claim_by_community on claim (community_id, id)
         """,
     ),
+    db.step(
+      "add_acceptance",
+      """
+        alter table collection add divided_from bigint references collection;
+        alter table offered_item add outcome text
+        """,
+    ),
+    db_rules.always(
+      "custodians_have_accepted",
+      "item",
+      """
+        not exists (
+          select 1 from custody
+          where custody.collection_id = item.collection_id and custody.party_id <> item.added_by
+            and not exists (
+              select 1 from offered_item join transfer on transfer.id = offered_item.transfer_id
+              where offered_item.item_id = item.id and transfer.recipient_id = custody.party_id
+                and transfer.state = 'accepted'
+                and offered_item.outcome in ('handed_over', 'shared')))
+        """,
+    ),
   ]
 }

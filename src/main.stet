@@ -15,6 +15,7 @@ import ./collections
 import ./concerns
 import ./conditions
 import ./database
+import ./handover
 import ./items
 import ./parties
 import ./transfers
@@ -29,6 +30,7 @@ fn add_routes(edit router: http.Router<Text>) {
   concerns.add_routes(edit router)
   transfers.add_routes(edit router)
   claims.add_routes(edit router)
+  handover.add_routes(edit router)
   router.health("/healthz", () => true)
 }
 

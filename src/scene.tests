@@ -106,3 +106,9 @@ pub fn Actor.try_claim(self, record: Str, is_sole: Bool = false) -> Reply {
   body = json.object().put("is_sole", is_sole).put("statement", "Our kuia speaks here.").finish()
   @post("/items/{record}/claims", body)
 }
+
+pub fn Actor.accept(self, transfer: Int) -> Reply { @post("/transfers/{transfer}/accept") }
+
+pub fn Actor.custodians(self, item: Str) -> List<Int> {
+  json.decode<List<Int>>(@get("/items/{item}").json_at("custodian_ids"))
+}

@@ -1,0 +1,222 @@
+// Accepting a transfer. It's one transaction, which asks placement.stet where each record goes and
+// succession.stet what the community inherits, and saves their answers.
+import error
+import json { Json }
+import sql { Row }
+import server/db { Tx }
+import server/http
+import server/row
+import server/verbs { Verbs }
+import ./access { Concern, Decided, ItemId, Party }
+import ./concerns
+import ./conditions
+import ./consent { Purpose, Restrictions }
+import ./placement { Claim, Outcome, Standing }
+import ./succession { Succession }
+import ./transfers { Transfer }
+import ./uses
+
+pub fn add_routes(edit router: http.Router<Text>) {
+  router.change("POST /transfers/:id/accept", accept)
+}
+
+// The counts are of items. `collection_ids` are the collections that the community now finds them
+// in.
+data Accepted is Json { handed_over: Int, shared: Int, held_back: Int, collection_ids: List<Int> }
+
+fn accept(me: Party, edit tx: Tx, id: Int) -> Accepted {
+  transfer = transfers.close(me, edit tx, id, :accepted)
+  record_ids = tx.all<ItemId>("""
+    select distinct place.record_id
+    from {access.offered_items(me)} join {access.places()} place on place.id = offered_item.item_id
+    where offered_item.transfer_id = {id}
+    """)
+
+  placed = place_records(me, edit tx, transfer, record_ids)
+  if not placed.any(item => item.outcome.moves) {
+    fail error.conflict(
+      "Nothing in that offer can move yet. Its items say why.",
+      code: "nothing_can_move",
+    )
+  }
+
+  // A part is the items of one collection that end the same way.
+  var parts = Map<(Int, Outcome), List<ItemId>>(), collection_ids = List<Int>()
+  for item in placed {
+    parts.get_or_insert((item.collection_id, item.outcome), []).push(item.id)
+  }
+
+  for (collection_id, outcome), item_ids in parts {
+    tx.execute("""
+      update {access.offered_items(me)} set outcome = {outcome}
+      where transfer_id = {id} and item_id = any({item_ids}::uuid[])
+      """)
+    if outcome.moves {
+      collection_ids.push(move_part(edit tx, transfer, collection_id, item_ids, outcome is :shared))
+    }
+  }
+
+  Accepted {
+    handed_over: placed.count(item => item.outcome is :handed_over),
+    shared: placed.count(item => item.outcome is :shared),
+    held_back: placed.count(item => not item.outcome.moves),
+    collection_ids,
+  }
+}
+
+// ## Placing records
+
+pub data Placed { id: ItemId, collection_id: Int, outcome: Outcome }
+
+// `offered_for` is none for a transcript or a description that was added after the offer.
+data Member is Row { place: access.Place, offered_for: List<Int>? }
+
+// Returns what accepting now would do with each offered item of these records. It saves nothing.
+pub fn place_records(
+  me: Party,
+  edit tx: Tx,
+  transfer: Transfer,
+  record_ids: [ItemId],
+) -> List<Placed> {
+  members = tx.all<Member>("""
+    select place.id, place.collection_id, place.record_id, offered_item.community_ids as offered_for
+    from {access.places()} place left join {access.offered_items(me)}
+      on offered_item.item_id = place.id and offered_item.transfer_id = {transfer.id}
+    where place.record_id = any({record_ids}::uuid[]) order by place.collection_id
+    """)
+  custodians = conditions.load_custodians(
+    edit tx,
+    Set.of(members.map(each => each.place.collection_id)).keys(),
+  )
+  names = concerns.load(edit tx, record_ids)
+  claims = load_claims(edit tx, record_ids)
+
+  var changed = Set<ItemId>()
+  for Member { place, offered_for } in members {
+    if offered_for != names[place.record_id].get(transfer.giver_id) { changed.add(place.record_id) }
+  }
+
+  // Only a record is asked about, so that its related items can't end differently.
+  var outcomes = Map<ItemId, Outcome>()
+  for Member { place, .. } in members {
+    if place.id != place.record_id { continue }
+    standing = Standing {
+      custodian_ids: custodians[place.collection_id].keys(),
+      names: names[place.id],
+      claims: claims[place.id],
+      is_as_offered: not changed.has(place.id),
+    }
+
+    outcomes.put(place.id, standing.outcome(transfer.giver_id, transfer.recipient_id))
+  }
+
+  members.filter(each => each.offered_for is not none).map(each => Placed {
+    id: each.place.id,
+    collection_id: each.place.collection_id,
+    outcome: outcomes[each.place.record_id],
+  })
+}
+
+data RecordClaim is Row { record_id: ItemId, made: Claim }
+
+fn load_claims(edit tx: Tx, record_ids: [ItemId]) -> Map<ItemId, List<Claim>> {
+  rows = tx.all<RecordClaim>("""
+    select record_id, community_id, is_sole from {access.for_handover().claims}
+    where record_id = any({record_ids}::uuid[])
+    """)
+
+  var by_record = Map.of(record_ids, id => (id, List<Claim>()))
+  for each in rows { by_record[each.record_id].push(each.made) }
+  by_record
+}
+
+// ## Moving them
+
+data NewCustody is Row { collection_id: Int, party_id: Int, restrictions: Restrictions }
+
+// Gives these items of one collection their new custodians, and returns the collection they end in.
+fn move_part(
+  edit tx: Tx,
+  transfer: Transfer,
+  from_id: Int,
+  item_ids: [ItemId],
+  giver_stays: Bool,
+) -> Int {
+  change = Succession {
+    before: conditions.load_custodians(edit tx, [from_id])[from_id],
+    giver: transfer.giver_id,
+    recipient: transfer.recipient_id,
+    recipient_conditions: conditions.of_party(edit tx, transfer.recipient_id),
+    giver_stays,
+  }
+
+  collection_id = set_apart(edit tx, from_id, item_ids)
+  custody = access.for_handover().custody
+  tx.execute("delete from {custody} where collection_id = {collection_id}")
+  _ = tx.insert_all(custody, change.custodians().map((party_id, custodian) => {
+    NewCustody { collection_id, party_id, restrictions: custodian.restrictions }
+  }))
+
+  pass_on_names(edit tx, change, item_ids)
+  reopen_uses(edit tx, change, item_ids)
+  collection_id
+}
+
+// Returns a collection that has just these items. If theirs has others too, it's divided.
+fn set_apart(edit tx: Tx, from_id: Int, item_ids: [ItemId]) -> Int {
+  every_row = access.for_handover()
+  size = row.required(
+    tx.one<Int>("select count(*) from {every_row.items} where collection_id = {from_id}")
+  )
+  if size == item_ids.size { return from_id }
+
+  title =
+    row.required(tx.one<Text>("select title from {every_row.collections} where id = {from_id}"))
+  id = row.required(tx.execute_one<Int>("""
+    insert into {every_row.collections} (title, divided_from) values ({title}, {from_id})
+    returning id
+    """))
+  tx.execute("update {every_row.items} set collection_id = {id} where id = any({item_ids}::uuid[])")
+  id
+}
+
+// A new custodian begins by naming the communities that it saw named in the offer.
+fn pass_on_names(edit tx: Tx, change: Succession, item_ids: [ItemId]) {
+  all_names = access.for_handover().concerns
+  if not change.before.has(change.recipient) {
+    inherited = tx.all<Concern>("""
+      select record_id, {change.recipient} as named_by, community_id from {all_names}
+      where named_by = {change.giver} and record_id = any({item_ids}::uuid[])
+      """)
+    _ = tx.insert_all(all_names, inherited)
+  }
+
+  if not change.giver_stays {
+    tx.execute("""
+      delete from {all_names} where named_by = {change.giver} and record_id = any({item_ids}::uuid[])
+      """)
+  }
+}
+
+data Use is Row { id: Int, purpose: Purpose }
+
+// Withdrawn uses are included, since asking again revives their refusals.
+fn reopen_uses(edit tx: Tx, change: Succession, item_ids: [ItemId]) {
+  every_row = access.for_handover()
+  found = tx.all<Use>("""
+    select id, purpose from {every_row.uses}
+    where item_id = any({item_ids}::uuid[]) and state <> 'replaced'
+    """)
+  use_ids = found.map(each => each.id)
+  before = uses.load_decisions(edit tx, use_ids)
+
+  var decided = List<Decided>()
+  for each in found {
+    for party_id, decision in change.decisions(each.purpose, before[each.id]) {
+      decided.push(Decided { use_id: each.id, party_id, decision })
+    }
+  }
+
+  tx.execute("delete from {every_row.decisions} where use_id = any({use_ids})")
+  _ = tx.insert_all(every_row.decisions, decided)
+}
