@@ -13,7 +13,7 @@ import server/row
 import server/row_ids { Id }
 import server/tables
 import server/verbs
-import ./consent { Conditions, Custodian, Decision }
+import ./consent { Conditions, Consent, Custodian, Decision }
 
 // ## Callers
 
@@ -269,6 +269,21 @@ pub fn offered_items(me: Party) -> sql.Writable<OfferedItems, sql.Everyone> {
     """)
 }
 
+pub data TransferredUse is Row {
+  transfer_id: Int,
+  use_id: Int,
+  was_allowed: Bool,
+  consent: Consent,
+}
+
+TransferredUse is tables.Shared { name = "transferred_use" }
+
+pub fn transferred_uses(me: Party) -> sql.Rows<TransferredUse> {
+  TransferredUse.rows()
+    .where("transfer_id in (select transfer.id from {own_transfers(me)})")
+    .read_only()
+}
+
 // ## Claims
 
 pub type Claims {}
@@ -304,6 +319,7 @@ pub data EveryRow {
   items: sql.Writable<Items, sql.Everyone>,
   concerns: sql.Writable<Concern, sql.Everyone>,
   decisions: sql.Writable<UseDecisions, sql.Everyone>,
+  transferred_uses: sql.Writable<TransferredUse, sql.Everyone>,
   uses: sql.Rows<Uses>,
   claims: sql.Rows<Claims>,
 }
@@ -317,6 +333,7 @@ pub fn for_handover() -> EveryRow {
     items: Items.rows(),
     concerns: Concern.rows(),
     decisions: UseDecisions.rows(),
+    transferred_uses: TransferredUse.rows(),
     uses: Uses.rows().read_only(),
     claims: Claims.rows().read_only(),
   }

@@ -191,5 +191,18 @@ pub Migrations is db.Schema {
                 and offered_item.outcome in ('handed_over', 'shared')))
         """,
     ),
+
+    // `consent` is the recipient's, as it was just after the transfer.
+    db.step(
+      "create_transferred_use",
+      """
+        create table transferred_use (
+          transfer_id bigint not null references transfer,
+          use_id bigint not null references item_use,
+          was_allowed boolean not null,
+          consent text not null,
+          primary key (transfer_id, use_id))
+        """,
+    ),
   ]
 }

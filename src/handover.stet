@@ -7,7 +7,7 @@ import server/db { Tx }
 import server/http
 import server/row
 import server/verbs { Verbs }
-import ./access { Concern, Decided, ItemId, Party }
+import ./access { Concern, Decided, ItemId, Party, TransferredUse }
 import ./concerns
 import ./conditions
 import ./consent { Purpose, Restrictions }
@@ -20,9 +20,15 @@ pub fn add_routes(edit router: http.Router<Text>) {
   router.change("POST /transfers/:id/accept", accept)
 }
 
-// The counts are of items. `collection_ids` are the collections that the community now finds them
-// in.
-data Accepted is Json { handed_over: Int, shared: Int, held_back: Int, collection_ids: List<Int> }
+// The first three count items. `collection_ids` are the collections that the community now finds
+// them in.
+data Accepted is Json {
+  handed_over: Int,
+  shared: Int,
+  held_back: Int,
+  collection_ids: List<Int>,
+  uses_needing_decision: Int,
+}
 
 fn accept(me: Party, edit tx: Tx, id: Int) -> Accepted {
   transfer = transfers.close(me, edit tx, id, :accepted)
@@ -61,6 +67,10 @@ fn accept(me: Party, edit tx: Tx, id: Int) -> Accepted {
     shared: placed.count(item => item.outcome is :shared),
     held_back: placed.count(item => not item.outcome.moves),
     collection_ids,
+    uses_needing_decision: row.required(tx.one<Int>("""
+      select count(*) from {access.transferred_uses(me)}
+      where transfer_id = {id} and consent = 'awaiting'
+      """)),
   }
 }
 
@@ -158,7 +168,7 @@ fn move_part(
   }))
 
   pass_on_names(edit tx, change, item_ids)
-  reopen_uses(edit tx, change, item_ids)
+  reopen_uses(edit tx, transfer.id, change, item_ids)
   collection_id
 }
 
@@ -198,25 +208,34 @@ fn pass_on_names(edit tx: Tx, change: Succession, item_ids: [ItemId]) {
   }
 }
 
-data Use is Row { id: Int, purpose: Purpose }
+data Use is Row { id: Int, purpose: Purpose, is_live: Bool }
 
-// Withdrawn uses are included, since asking again revives their refusals.
-fn reopen_uses(edit tx: Tx, change: Succession, item_ids: [ItemId]) {
+// Withdrawn uses get new decisions too, since asking again revives their refusals.
+fn reopen_uses(edit tx: Tx, transfer_id: Int, change: Succession, item_ids: [ItemId]) {
   every_row = access.for_handover()
   found = tx.all<Use>("""
-    select id, purpose from {every_row.uses}
+    select id, purpose, state = 'live' as is_live from {every_row.uses}
     where item_id = any({item_ids}::uuid[]) and state <> 'replaced'
     """)
   use_ids = found.map(each => each.id)
   before = uses.load_decisions(edit tx, use_ids)
+  recipient = change.custodians()[change.recipient]
 
-  var decided = List<Decided>()
-  for each in found {
-    for party_id, decision in change.decisions(each.purpose, before[each.id]) {
-      decided.push(Decided { use_id: each.id, party_id, decision })
+  var decided = List<Decided>(), report = List<TransferredUse>()
+  for Use { id, purpose, is_live } in found {
+    after = change.decisions(purpose, before[id])
+    for party_id, decision in after { decided.push(Decided { use_id: id, party_id, decision }) }
+    if is_live {
+      report.push(TransferredUse {
+        transfer_id,
+        use_id: id,
+        was_allowed: consent.joint(change.before, purpose, before[id]) is :allowed,
+        consent: recipient.consent(purpose, after.get(change.recipient)),
+      })
     }
   }
 
   tx.execute("delete from {every_row.decisions} where use_id = any({use_ids})")
   _ = tx.insert_all(every_row.decisions, decided)
+  _ = tx.insert_all(every_row.transferred_uses, report)
 }

@@ -57,3 +57,114 @@ test "the database refuses a custodian who hasn't accepted" {
     expect breaks(rule, "update item set collection_id = {own}")
   })
 }
+
+// Returns a new collection, and its one record, which names these communities.
+fn one_record(holder: Actor, community_ids: [Int]) -> (Int, Text) {
+  tapes = holder.start_collection("Tapes")
+  record = holder.add_recording(tapes, "Hui")
+  holder.name(record, community_ids)
+  (tapes, record)
+}
+
+test "earlier permissions go on, wait or stop, by the community's own conditions" {
+  with_server(() => {
+    (archive, iwi, _) = three_parties()
+    (tom, (tapes, hui)) = (enrol("Tom", "user"), one_record(archive, [iwi.id]))
+    ids = ["teaching", "research", "commercial"].map(purpose => tom.ask(hui, purpose))
+    for id in ids { _ = archive.decide(id, "approved") }
+    iwi.set_conditions(["teaching"], ["commercial"])
+
+    transfer = archive.offer(tapes, iwi)
+    expect iwi.accept(transfer).int_at("uses_needing_decision") == 1
+    expect ids.map(id => tom.can_open(id)) == [true, false, false]
+    report = iwi.get("/transfers/{transfer}/uses")
+    for at, consent in ["allowed", "awaiting", "refused"] {
+      expect report.json_at("items.{at}")
+        == json.object()
+          .put("use_id", ids[at])
+          .put("was_allowed", true)
+          .put("consent", consent)
+          .finish()
+    }
+
+    waiting = iwi.get("/uses?awaiting=true")
+    expect waiting.int_at("items.size") == 1
+    expect waiting.text_at("items.0.custodians.0.decision") == "granted_before"
+    expect archive.decide(ids[1], "approved").status() == 404
+    expect iwi.decide(ids[1], "approved").text_at("status") == "allowed"
+  })
+}
+
+test "a transfer opens nothing and drops no term, until the community says so" {
+  with_server(() => {
+    (archive, iwi, _) = three_parties()
+    (tom, (tapes, hui)) = (enrol("Tom", "user"), one_record(archive, [iwi.id]))
+    archive.set_conditions(["teaching", "cultural"], terms: ["No names."])
+    iwi.set_conditions(["teaching", "cultural", "research"])
+    lesson = tom.ask(hui, "teaching")
+    _ = archive.decide(lesson, "refused")
+    _ = tom.delete("/uses/{lesson}")
+
+    _ = iwi.accept(archive.offer(tapes, iwi))
+    (again, study) = (tom.ask(hui, "teaching"), tom.ask(hui, "research"))
+    expect not tom.can_open(again) and not tom.can_open(study)
+    expect tom.get("/uses/{tom.ask(hui, "cultural")}/content").json_at("terms") == `["No names."]`
+
+    _ = iwi.put("/collections/{tapes}/restrictions", `{"ask_first":[],"extra_terms":[]}`)
+    expect tom.can_open(study) and not tom.can_open(again)
+  })
+}
+
+test "a contested record stays until the communities agree" {
+  with_server(() => {
+    (archive, iwi, hapu) = three_parties()
+    (tapes, hui) = one_record(archive, [iwi.id])
+    transfer = archive.offer(tapes, iwi)
+    _ = iwi.try_claim(hui, is_sole: true)
+    rival = hapu.try_claim(hui, is_sole: true).int_at("id")
+
+    expect iwi.get("/transfers/{transfer}/items").text_at("items.0.outcome") == "contested"
+    expect iwi.accept(transfer).text_at("code") == "nothing_can_move"
+    expect archive.custodians(hui) == [archive.id]
+
+    _ = hapu.delete("/claims/{rival}")
+    expect iwi.accept(transfer).int_at("handed_over") == 1
+    expect archive.get("/transfers/{transfer}/items").text_at("items.0.outcome") == "handed_over"
+  })
+}
+
+test "a community gets only what it was offered, and the rest of the offer still moves" {
+  with_server(() => {
+    (archive, iwi, hapu) = three_parties()
+    (tapes, hui) = one_record(archive, [iwi.id])
+    (haka, waiata) = (archive.add_recording(tapes, "Haka"), archive.add_recording(tapes, "Waiata"))
+    for record in [haka, waiata] { archive.name(record, [iwi.id]) }
+    transfer = archive.offer(tapes, iwi)
+
+    _ = archive.add_transcript(tapes, "Late minutes", hui)
+    archive.name(haka, [iwi.id, hapu.id])
+    archive.name(archive.add_recording(tapes, "Late find"), [iwi.id])
+    expect iwi.accept(transfer).int_at("held_back") == 2
+    expect iwi.get("/items").int_at("items.size") == 1 and iwi.custodians(waiata) == [iwi.id]
+
+    _ = iwi.accept(archive.offer(tapes, iwi))
+    expect iwi.get("/items").int_at("items.size") == 5
+  })
+}
+
+test "one joint custodian can't bring in a community without the other" {
+  with_server(() => {
+    (archive, iwi, hapu) = three_parties()
+    (tapes, hui) = one_record(iwi, [iwi.id, hapu.id])
+    _ = hapu.accept(iwi.offer(tapes, hapu))
+    marae = enrol("Marae", "community")
+
+    iwi.name(hui, [iwi.id, hapu.id, marae.id])
+    transfer = iwi.offer(tapes, marae)
+    expect marae.get("/transfers/{transfer}/items").text_at("items.0.outcome") == "not_agreed"
+    hapu.name(hui, [iwi.id, hapu.id, marae.id])
+    expect marae.accept(transfer).int_at("shared") == 1
+    expect marae.custodians(hui) == [iwi.id, hapu.id, marae.id]
+    expect archive.get("/items/{hui}").status() == 404
+  })
+}

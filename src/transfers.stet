@@ -8,13 +8,17 @@ import server/owned
 import server/verbs { Verbs }
 import ./access { ItemId, Party }
 import ./collections
+import ./consent { Consent }
+import ./handover
 import ./items { ItemKind }
+import ./placement { Outcome }
 
 pub fn add_routes(edit router: http.Router<Text>) {
   router.change("POST /collections/:id/transfers", offer)
   router.query("GET /transfers", list_transfers)
   router.query("GET /transfers/:id", find)
   router.query("GET /transfers/:id/items", list_offered)
+  router.query("GET /transfers/:id/uses", list_uses)
   router.change("POST /transfers/:id/decline", decline)
   router.change("POST /transfers/:id/withdraw", withdraw)
 }
@@ -100,16 +104,37 @@ data OfferedItem is Json, Row {
   title: Text,
   source_id: ItemId?,
   community_ids: List<Int>,
+  outcome: Outcome?,
 }
 
+// While an offer is open, each item's outcome is what accepting now would do with it.
 fn list_offered(me: Party, edit tx: Tx, id: Int, paging: owned.Wanted<100>) -> Page<OfferedItem> {
-  _ = find(me, edit tx, id)
+  transfer = find(me, edit tx, id)
   rows: sql.Rows<OfferedItem> = """
-    select label.id, label.kind, label.title, label.source_id, offered_item.community_ids
+    select offered_item.item_id as id, label.kind, label.title, label.source_id,
+      offered_item.community_ids, offered_item.outcome
     from {access.offered_items(me)} join {access.labels()} label on label.id = offered_item.item_id
     where offered_item.transfer_id = {id}
     """
-  tx.page<OfferedItem>(rows, "id", paging.page())
+  var page = tx.page<OfferedItem>(rows, "id", paging.page())
+
+  if transfer.state is :open {
+    record_ids = page.items.map(item => item.source_id else item.id)
+    placed = handover.place_records(me, edit tx, transfer, record_ids)
+    outcomes = Map.of(placed, item => (item.id, item.outcome))
+    for edit item in page.items { item.outcome = outcomes[item.id] }
+  }
+
+  page
+}
+
+data UseReport is Json, Row { use_id: Int, was_allowed: Bool, consent: Consent }
+
+// How each use of the items that moved stood with the recipient, just after the transfer.
+fn list_uses(me: Party, edit tx: Tx, id: Int, paging: owned.Wanted<100>) -> Page<UseReport> {
+  _ = find(me, edit tx, id)
+  rows = access.transferred_uses(me).where("transfer_id = {id}")
+  tx.page<UseReport>(rows, "use_id", paging.page())
 }
 
 fn decline(me: Party, edit tx: Tx, id: Int) { _ = close(me, edit tx, id, :declined) }
