@@ -17,7 +17,10 @@ import ./transfers { Transfer }
 import ./uses
 
 pub fn add_routes(edit router: http.Router<Text>) {
-  router.change("POST /transfers/:id/accept", accept)
+  // A whole collection moves at once, however large it is.
+  router.with(http.Options { time_limit: 10m, cpu: 5s, memory: 1 << 30 }, group => {
+    group.change("POST /transfers/:id/accept", accept)
+  })
 }
 
 // The first three count items. `collection_ids` are the collections that the community now finds

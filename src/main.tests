@@ -121,5 +121,5 @@ test "each route keeps strangers out" {
 
 test "no request breaks one of the database's rules" (seed: request_search.Seed) {
   set_time_limit(10m)
-  request_search.run(with_server, seed, set_up_customer)
+  request_search.run(with_server, seed, set_up_customer, requests: 200)
 }

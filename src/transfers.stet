@@ -14,7 +14,10 @@ import ./items { ItemKind }
 import ./placement { Outcome }
 
 pub fn add_routes(edit router: http.Router<Text>) {
-  router.change("POST /collections/:id/transfers", offer)
+  router.with(http.Options { time_limit: 10m }, group => {
+    group.change("POST /collections/:id/transfers", offer)
+  })
+
   router.query("GET /transfers", list_transfers)
   router.query("GET /transfers/:id", find)
   router.query("GET /transfers/:id/items", list_offered)

@@ -1,0 +1,108 @@
+#!/usr/bin/env python3
+"""Returns a large mixed collection to two communities, through the built program."""
+import json
+import os
+import subprocess
+import time
+import urllib.error
+import urllib.request
+
+RECORDS = int(os.environ.get("RECORDS", 5_000))  # Each has a transcript and a permission.
+ADMIN = "the governance group's token"
+
+
+def call(token, method, path, body=None):
+    request = urllib.request.Request(
+        os.environ["URL"] + path,
+        method=method,
+        data=None if body is None else json.dumps(body).encode(),
+        headers={"authorization": f"Bearer {token}", "content-type": "application/json"},
+    )
+    began = time.monotonic()
+    try:
+        with urllib.request.urlopen(request, timeout=300) as reply:
+            status, text = reply.status, reply.read()
+    except urllib.error.HTTPError as refusal:
+        status, text = refusal.code, refusal.read()
+    print(f"{time.monotonic() - began:6.2f}s {status} {method} {path}", flush=True)
+    return status, json.loads(text) if text else None
+
+
+def ok(*request):
+    status, body = call(*request)
+    assert status < 300, (status, body)
+    return body
+
+
+def enrol(name, kind):
+    party = ok(ADMIN, "POST", "/parties", {"name": name, "kind": kind})["id"]
+    return party, ok(ADMIN, "POST", f"/parties/{party}/token")["token"]
+
+
+def wait_until_healthy():
+    for _ in range(600):
+        try:
+            return urllib.request.urlopen(os.environ["URL"] + "/healthz").close()
+        except OSError:
+            time.sleep(0.1)
+    raise SystemExit("the server didn't start")
+
+
+def run():
+    archive_id, archive = enrol("Archive", "institution")
+    iwi_id, iwi = enrol("Iwi", "community")
+    hapu_id, hapu = enrol("Hapū", "community")
+    tom_id, tom = enrol("Tom", "user")
+    tapes = ok(archive, "POST", "/collections", {"title": "Tapes"})["id"]
+    papers = ok(archive, "POST", "/collections", {"title": "Papers"})["id"]
+
+    # Every record concerns the iwi, and every second one the hapū too.
+    subprocess.run(["psql", os.environ["DATABASE_URL"], "-q", "-v", "ON_ERROR_STOP=1", "-c", f"""
+        insert into item (collection_id, kind, title, content, added_by)
+          select {tapes}, 'recording', n, 'On shelf ' || n, {archive_id}
+          from generate_series(1, {RECORDS}) n;
+        insert into concern select id, {archive_id}, {iwi_id} from item;
+        insert into concern select id, {archive_id}, {hapu_id} from item where title::int % 2 = 0;
+        insert into item_use (item_id, user_id, purpose, note)
+          select id, {tom_id}, 'research', '' from item;
+        insert into decision select id, {archive_id}, 'approved' from item_use;
+        insert into item (collection_id, kind, source_id, title, content, added_by)
+          select {papers}, 'transcript', id, title, 'Words', {archive_id} from item;
+        analyze item, concern, item_use, decision"""], check=True)
+    ok(tom, "GET", "/uses/1/content")
+    birds = {"kind": "recording", "title": "Birds", "content": "On shelf 0"}
+    kept = ok(archive, "POST", f"/collections/{tapes}/items", birds)["id"]
+
+    offers = [
+        ok(archive, "POST", f"/collections/{tapes}/transfers", {"recipient_id": party})["id"]
+        for party in (iwi_id, hapu_id)
+    ]
+    ok(iwi, "GET", f"/transfers/{offers[0]}/items")
+    first = ok(iwi, "POST", f"/transfers/{offers[0]}/accept")
+    assert (first["handed_over"], first["shared"]) == (RECORDS, RECORDS), first
+    assert first["uses_needing_decision"] == RECORDS, first
+    second = ok(hapu, "POST", f"/transfers/{offers[1]}/accept")
+    assert (second["handed_over"], second["shared"]) == (RECORDS, 0), second
+
+    assert [item["id"] for item in ok(archive, "GET", "/items")["items"]] == [kept]
+    assert call(tom, "GET", "/uses/1/content")[0] == 403
+    for path in ("/items", "/uses", "/uses?awaiting=true", "/records-about-us"):
+        assert len(ok(iwi, "GET", path)["items"]) == 100
+    assert ok(iwi, "GET", "/claims?awaiting=true")["items"] == []
+    restrictions = {"ask_first": [], "extra_terms": []}
+    ok(iwi, "PUT", f"/collections/{first['collection_ids'][0]}/restrictions", restrictions)
+
+    # The largest item that a request can carry.
+    own = ok(iwi, "POST", "/collections", {"title": "Own"})["id"]
+    long_item = {"kind": "document", "title": "Long", "content": "a" * 1_999_900}
+    added = ok(iwi, "POST", f"/collections/{own}/items", long_item)["id"]
+    assert ok(iwi, "GET", f"/items/{added}")["content"] == long_item["content"]
+
+
+server = subprocess.Popen([os.environ["PROGRAM"]], env={**os.environ, "ADMIN_TOKEN": ADMIN})
+try:
+    wait_until_healthy()
+    run()
+finally:
+    server.terminate()
+    server.wait()
