@@ -168,3 +168,20 @@ test "one joint custodian can't bring in a community without the other" {
     expect archive.get("/items/{hui}").status() == 404
   })
 }
+
+test "a joint record needs both communities, and shows the terms of each once" {
+  with_server(() => {
+    (archive, iwi, hapu) = three_parties()
+    (tom, (tapes, hui)) = (enrol("Tom", "user"), one_record(archive, [iwi.id, hapu.id]))
+    archive.set_conditions([], terms: ["No names."])
+    hapu.set_conditions([], terms: ["Send us a copy."])
+    offers = [archive.offer(tapes, iwi), archive.offer(tapes, hapu)]
+    expect iwi.accept(offers[0]).status() == 200 and hapu.accept(offers[1]).status() == 200
+
+    study = tom.ask(hui, "research")
+    expect iwi.decide(study, "approved").text_at("status") == "awaiting" and not tom.can_open(study)
+    expect hapu.decide(study, "approved").text_at("status") == "allowed"
+    expect tom.get("/uses/{study}/content").json_at("terms") == `["No names.","Send us a copy."]`
+    expect iwi.decide(study, "refused").text_at("status") == "refused" and not tom.can_open(study)
+  })
+}

@@ -238,6 +238,12 @@ data Content is Row { title: Text, content: Text }
 
 // This is the only way to an item's content for someone who doesn't hold it.
 fn open_item(me: Party, edit tx: Tx, id: Int) -> Opened {
+  claim before access.item_to_open(opened) {
+    any Use.status(checked, _, _) returned status {
+      status is :allowed and checked.item_id == opened
+    }
+  }
+
   wanted = error.found(tx.find<Use>(seen_by(me).where("user_id = {me.id}"), id))
   custodians = conditions.load_custodians(edit tx, [wanted.collection_id])[wanted.collection_id]
   decisions = load_decisions(edit tx, [id])[id]
@@ -254,6 +260,6 @@ fn open_item(me: Party, edit tx: Tx, id: Int) -> Opened {
   Opened {
     title: item.title,
     content: item.content,
-    terms: custodians.values().flat_map(custodian => custodian.terms()),
+    terms: Set.of(custodians.values().flat_map(custodian => custodian.terms())).keys(),
   }
 }
