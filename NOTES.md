@@ -4,8 +4,11 @@
 The spec is a brief, so these are decisions that the owner may want to change.
 
 - **Who may act for a community?** Each party has one token, which the governance group issues. The group is trusted not to use it: it could issue a new one and act as the party, though the party's own token would then stop working.
-- **What if one community accepts a shared record and another hasn't?** The first becomes a custodian at once, and the giver stays beside it until the others have accepted too.
+- **What if one community accepts a shared record and another hasn't?** The first becomes a custodian at once, and the giver stays beside it until the others have accepted too. The first can then keep another out by no longer naming it. The service treats that as a disagreement, and leaves the record with the two who hold it.
 - **Can a claim be overruled?** No, not even by the governance group. A claim that is never withdrawn or recognised keeps a record where it is for good.
+- **Should a claim pause a record's uses?** It doesn't. The present custodians go on deciding.
+- **How do people find items?** There's no public catalogue, since a title can be sensitive. An item's id is random, and any party that has been told it can ask for a use, or if it's a community, make a claim.
+- **Should joint custodians be able to add a transcript?** They can't, since the others would become its custodians without accepting it.
 
 ## Rules that must always hold
 1. Every item always has at least one custodian.
@@ -15,3 +18,32 @@ The spec is a brief, so these are decisions that the owner may want to change.
 5. The service never settles competing claims. The record stays where it is until people agree.
 6. A transcript or a description always has the same custodians as its record.
 7. Custodians see everything held in their name, who is using it and what awaits them. Strangers see none of it.
+
+## Other rules
+**Items**
+- Whoever adds an item is its first custodian. An item can't be edited or deleted.
+- An item's content is text: the item itself, or where the original is kept. A request that adds one may have 2 MB.
+- Every custodian can read an item's content. A community that it concerns, or that it's offered to, sees its title and kind, but not its content.
+- A transcript or description may be in another collection than its record. Concerns and claims go on the record, but each item needs its own use.
+
+**Uses**
+- A purpose that a custodian's conditions neither allow nor refuse needs its decision. So does one in the collection's `ask_first`. A new party allows nothing without being asked.
+- A custodian can change a decision at any time. Conditions that refuse a purpose override its own approvals for as long as they do.
+- A use has no end date, and a party has one at a time for each item and purpose. Asking again after withdrawing loses the approvals and keeps the refusals.
+- Terms are shown with the content, and aren't enforced.
+- A user sees each custodian's answer, but not the item's title until it's opened.
+
+**Transfers**
+- Only a community can receive a transfer. It has the records that named the community when the offer was made.
+- A record is held back if the giver has since changed whom it names, or added a transcript or description. The rest still moves, and what's held back needs a new offer. If nothing can move, the acceptance is refused and the offer stays open.
+- A collection that moves whole keeps its id. Otherwise each part that moves becomes a new collection with the same title, and has `divided_from`.
+- The giver stays a custodian while it names itself, or a community that doesn't hold the record yet. Once it leaves, it no longer sees the item or its uses.
+- A new custodian begins by naming the communities that the giver named, and so names itself. To give the record away later, it has to stop naming itself.
+- The recipient inherits the giver's terms, and has to be asked about each purpose that the giver didn't allow without asking. It can lift both by setting the collection's restrictions.
+- A use that the giver allowed is marked `granted_before`, and goes on while the recipient's conditions allow its purpose, whatever `ask_first` has. One that the giver had refused or not answered is marked `not_granted_before`, and awaits the recipient's decision.
+- The recipient of a withdrawn offer no longer sees its items.
+
+**Claims**
+- A claim holds a record back if its claimant is neither named by the giver nor a custodian. A sole claim also does so if any other community claims the record or is named by the giver.
+- A claim and its statement are seen by the record's custodians, the communities that they name, and its other claimants.
+- A claim awaits the other custodians until its claimant holds the record, and a sole one for as long as it stands.

@@ -1,3 +1,87 @@
 # Returning Records to Communities
 
-An HTTP service on Postgres that transfers collections from institutions to communities. SPEC.md is the brief, and NOTES.md has the rules.
+An HTTP service, on Postgres, that transfers collections from institutions to the communities that they concern. SPEC.md is the brief. NOTES.md has the open questions and the detailed rules.
+
+A custodian names the communities that each record concerns, and offers each community its part of a collection. When a community accepts, the service divides the collection, moves the records with their transcripts and descriptions, and lists the existing uses that need a new decision. A record that concerns several communities is held jointly, and a contested one stays where it is.
+
+## Running it
+
+    stet build
+    export ADMIN_TOKEN=$(openssl rand -hex 16)    # the governance group's token
+    kit/bin/with-database tmp/main &
+
+That serves http://127.0.0.1:8080 on a development database, and needs Postgres 14 or later to be installed. For production, build with `stet release`, and set `DATABASE_URL`, `ADMIN_TOKEN`, `HOST`, `PORT` and `HOSTS` (the names that it answers to).
+
+Once it's ready, this returns a recording to an iwi:
+
+    api() { curl -s -X "$2" "127.0.0.1:8080$3" -H "Authorization: Bearer $1" ${4:+--json "$4"}; echo; }
+    api $ADMIN_TOKEN POST /parties '{"name":"Sound Archive","kind":"institution"}'
+    api $ADMIN_TOKEN POST /parties '{"name":"Te Iwi","kind":"community"}'
+    api $ADMIN_TOKEN POST /parties '{"name":"Tom","kind":"user"}'
+    archive=$(api $ADMIN_TOKEN POST /parties/1/token | jq -r .token)
+    iwi=$(api $ADMIN_TOKEN POST /parties/2/token | jq -r .token)
+    tom=$(api $ADMIN_TOKEN POST /parties/3/token | jq -r .token)
+
+    api $archive POST /collections '{"title":"Field recordings"}'
+    item=$(api $archive POST /collections/1/items '{"kind":"recording","title":"Waiata","content":"Reel 7"}' | jq -r .id)
+    api $archive POST /items/$item/permissions '{"user_id":3,"purpose":"research","note":"By letter, 1998"}'
+    api $archive PUT /items/$item/concerns '{"community_ids":[2]}'
+    api $archive POST /collections/1/transfers '{"recipient_id":2}'
+
+    api $iwi PUT /conditions '{"allowed":["teaching"],"refused":["commercial"],"terms":["Name the iwi."]}'
+    api $iwi POST /transfers/1/accept    # One use needs a new decision,
+    api $tom GET /uses/1/content         # so Tom is refused
+    api $iwi GET '/uses?awaiting=true'
+    api $iwi PUT /uses/1/decision '{"decision":"approved"}'
+    api $tom GET /uses/1/content         # until the iwi approves.
+
+## Routes
+
+Each takes a bearer token. A list returns `items`, and a `next` to pass as `?after=`. A write that's repeated with the same `idempotency-key` header is done once, except that each call for a token makes a new one.
+
+| Route | Who | What |
+|-|-|-|
+| `POST /parties` | Governance | `name`, and `kind`: institution, community or user |
+| `POST /parties/:id/token` | Governance | Issues a token, and ends the last one |
+| `GET /parties`, `GET /parties/:id/conditions` | Anyone signed in | Who takes part, and on what conditions |
+| `PUT /conditions` | Institution, community | `allowed` and `refused` purposes, and `terms` |
+| `POST /collections` | Institution, community | `title` |
+| `GET /collections`, `GET /collections/:id` | Custodian | What it holds, and with whom |
+| `GET`, `PUT /collections/:id/restrictions` | Custodian | `ask_first` purposes and `extra_terms`, on top of its conditions |
+| `POST /collections/:id/items` | Sole custodian | `kind`, `title`, `content`, and for a transcript or description, `source_id` |
+| `GET /items`, `GET /items/:id` | Custodian | Filters: `collection_id`, `source_id` |
+| `GET`, `PUT /items/:id/concerns` | Custodian | `community_ids` |
+| `GET /records-about-us` | Community | The records that a custodian says concern it |
+| `POST /items/:id/claims` | Community | `is_sole`, `statement` |
+| `GET /claims` | Those involved | Filters: `record_id`, `awaiting=true` |
+| `DELETE /claims/:id` | Claimant | Withdraws it |
+| `POST /collections/:id/transfers` | Custodian | Offers `recipient_id` the records that name it |
+| `GET /transfers`, `GET /transfers/:id` | Giver, recipient | Filter: `awaiting=true` |
+| `GET /transfers/:id/items` | Giver, recipient | What accepting would do, or did, with each item |
+| `GET /transfers/:id/uses` | Giver, recipient | Which uses went on, stopped or needed a decision |
+| `POST /transfers/:id/accept`, `/decline` | Recipient | Answers the offer |
+| `POST /transfers/:id/withdraw` | Giver | Takes it back |
+| `POST /items/:id/uses` | Any party | Asks for a use: `purpose`, `note` |
+| `POST /items/:id/permissions` | Custodian | Enters one that it gave earlier: `user_id`, `purpose`, `note` |
+| `GET /uses`, `GET /uses/:id` | Custodian, user | Filters: `item_id`, `user_id`, `awaiting=true` |
+| `PUT /uses/:id/decision` | Custodian | `decision`: approved or refused |
+| `GET /uses/:id/content` | User | The item and its terms, while the use is allowed |
+| `DELETE /uses/:id` | User | Withdraws it |
+
+- **Kinds of item:** a recording, document or image is a *record*. A transcript or description belongs to one.
+- **Purposes:** cultural, research, teaching, exhibition, publication, commercial, ai_training.
+- **Outcomes of an offered item:** `handed_over`, or `shared` if the giver stays too. It's held back if it's `contested`, `not_agreed` by another custodian, `changed_since_offer`, `no_longer_held` by the giver, or `already_held`.
+
+## What's proved, and what's only tested
+
+**Proved,** of the rules that the routes ask:
+- A use is allowed exactly when every custodian consents. A custodian's refusal always stands, and nobody else's approval counts as its own. The route that gives a user an item's content first finds that a use of that item is allowed.
+- A use that's allowed after a transfer was allowed before it, and the same goes for a newcomer's request. When a new custodian comes, an allowed use goes on, waits or stops according to that custodian's conditions.
+- A transfer adds only its recipient, and removes at most its giver.
+- A record doesn't move while a sole claim has a rival claim, or to anyone but a sole claimant. The giver doesn't leave until every other claimant holds the record. No new custodian joins unless all the present ones name it.
+
+Loading the rows for those rules, and saving their answers, is only tested.
+
+**Checked by the database at every commit:** every collection, and so every item, has a custodian. Each custodian of an item either added it or accepted a transfer of it. A transcript or description has the same custodians as its record.
+
+**Only tested:** who sees what, the lists of what awaits a custodian, how collections are divided, that terms survive a transfer, and that asking again doesn't shake off a refusal. The tests include random histories, races, crashes during an acceptance, and a transfer of 10,000 items through the built program. Accepting 300,000 items, run by hand, took about a minute.
