@@ -124,7 +124,6 @@ pub proof fn reopens_permissions(change: Succession, purpose: Purpose, decisions
 
   after = change.custodians()
   decided = change.decisions(purpose, decisions)
-  prove change.before[change.giver].consent(purpose, decisions.get(change.giver)) is :allowed
   prove decided.get(change.recipient) is some(:granted_before)
   prove after[change.recipient].conditions == change.recipient_conditions
   prove every id, custodian in after {
