@@ -119,7 +119,8 @@ test "each route keeps strangers out" {
   ])
 }
 
-test "no request breaks one of the database's rules" (seed: request_search.Seed) {
+test "no request breaks one of the database's rules" {
   set_time_limit(10m)
+  seed = request_search.Seed.of(each(0..8)) else panic("there are 128 seeds")
   request_search.run(with_server, seed, set_up_customer, requests: 200)
 }
