@@ -49,27 +49,23 @@ fn accept(me: Party, edit tx: Tx, id: Int) -> Accepted {
     )
   }
 
-  // A part is the items of one collection that end the same way.
-  var parts = Map<(Int, Outcome), List<ItemId>>(), collection_ids = List<Int>()
-  for item in placed {
-    parts.get_or_insert((item.collection_id, item.outcome), []).push(item.id)
-  }
-
-  for (collection_id, outcome), item_ids in parts {
+  for outcome, items in placed.group_by(item => item.outcome) {
     tx.execute("""
       update {access.offered_items(me)} set outcome = {outcome}
-      where transfer_id = {id} and item_id = any({item_ids}::uuid[])
+      where transfer_id = {id} and item_id = any({items.map(item => item.id)}::uuid[])
       """)
-    if outcome.moves {
-      collection_ids.push(move_part(edit tx, transfer, collection_id, item_ids, outcome is :shared))
-    }
   }
+
+  // If nothing of a collection stays behind, the last part to move keeps its id. That's the shared
+  // part, since the giver still holds it.
+  handed_over_in = move_parts(edit tx, transfer, placed, :handed_over)
+  shared_in = move_parts(edit tx, transfer, placed, :shared)
 
   Accepted {
     handed_over: placed.count(item => item.outcome is :handed_over),
     shared: placed.count(item => item.outcome is :shared),
     held_back: placed.count(item => not item.outcome.moves),
-    collection_ids,
+    collection_ids: handed_over_in + shared_in,
     uses_needing_decision: row.required(tx.one<Int>("""
       select count(*) from {access.transferred_uses(me)}
       where transfer_id = {id} and consent = 'awaiting'
@@ -144,6 +140,19 @@ fn load_claims(edit tx: Tx, record_ids: [ItemId]) -> Map<ItemId, List<Claim>> {
 }
 
 // ## Moving them
+
+// A part is the items of one collection that end the same way. This moves each part that has this
+// outcome, and returns the collections that they end in.
+fn move_parts(edit tx: Tx, transfer: Transfer, placed: [Placed], outcome: Outcome) -> List<Int> {
+  parts = placed.filter(item => item.outcome == outcome).group_by(item => item.collection_id)
+  var collection_ids = List<Int>()
+  for from_id, items in parts {
+    item_ids = items.map(item => item.id)
+    collection_ids.push(move_part(edit tx, transfer, from_id, item_ids, outcome is :shared))
+  }
+
+  collection_ids
+}
 
 data NewCustody is Row { collection_id: Int, party_id: Int, restrictions: Restrictions }
 

@@ -185,3 +185,42 @@ test "a joint record needs both communities, and shows the terms of each once" {
     expect iwi.decide(study, "refused").text_at("status") == "refused" and not tom.can_open(study)
   })
 }
+
+test "when all of a collection moves, the shared part keeps its id and none is left empty" {
+  is_shared_first = each(true, false)
+  with_server(() => {
+    (archive, iwi, hapu) = three_parties()
+    (tapes, papers) = (archive.start_collection("Tapes"), archive.start_collection("Papers"))
+    records = ["Hui", "Waiata"].map(title => archive.add_recording(tapes, title))
+    transcripts = records.map(record => archive.add_transcript(papers, "Words", record))
+    (shared, given) = if is_shared_first { (0, 1) } else { (1, 0) }
+    archive.name(records[shared], [iwi.id, hapu.id])
+    archive.name(records[given], [iwi.id])
+    _ = iwi.accept(archive.offer(tapes, iwi))
+
+    for (old_id, items) in [(tapes, records), (papers, transcripts)] {
+      expect archive.collection_of(items[shared]) == old_id
+      expect iwi.custodians(items[shared]) == [archive.id, iwi.id]
+      expect not iwi.get("/collections/{old_id}").contains("divided_from")
+
+      part = iwi.get("/collections/{iwi.collection_of(items[given])}")
+      expect part.int_at("divided_from") == old_id and part.json_at("custodian_ids") == "[{iwi.id}]"
+    }
+
+    expect archive.get("/collections").int_at("items.size") == 2
+    expect iwi.get("/collections").int_at("items.size") == 4
+  })
+}
+
+test "a collection that moves whole keeps its id, and so does the part that stays" {
+  with_server(() => {
+    (archive, iwi, _) = three_parties()
+    ((whole, hui), (mixed, haka)) = (one_record(archive, [iwi.id]), one_record(archive, [iwi.id]))
+    birds = archive.add_recording(mixed, "Birds")
+    for id in [whole, mixed] { _ = iwi.accept(archive.offer(id, iwi)) }
+
+    expect iwi.collection_of(hui) == whole and archive.get("/collections/{whole}").status() == 404
+    expect archive.collection_of(birds) == mixed and iwi.get("/collections/{mixed}").status() == 404
+    expect iwi.get("/collections/{iwi.collection_of(haka)}").int_at("divided_from") == mixed
+  })
+}

@@ -112,3 +112,5 @@ pub fn Actor.accept(self, transfer: Int) -> Reply { @post("/transfers/{transfer}
 pub fn Actor.custodians(self, item: Str) -> List<Int> {
   json.decode<List<Int>>(@get("/items/{item}").json_at("custodian_ids"))
 }
+
+pub fn Actor.collection_of(self, item: Str) -> Int { @get("/items/{item}").int_at("collection_id") }
