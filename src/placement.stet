@@ -60,6 +60,22 @@ pub fn Standing.outcome(self, giver: Int, recipient: Int) -> Outcome {
     }
   }
 
+  // A record is neither handed over nor shared past a claimant that the giver doesn't name and that
+  // doesn't hold it.
+  claim every each in @claims {
+    if result.moves {
+      @custodian_ids.has(each.community_id)
+        or (@names.get(giver) is some(named) and named.has(each.community_id))
+    }
+  }
+
+  // Nor while a sole claimant has a rival that hasn't claimed it, but that the giver names.
+  claim every one in @claims {
+    if one.is_sole and result.moves {
+      @names.get(giver) is some(named) and every id in named { id == one.community_id }
+    }
+  }
+
   // The giver only leaves once every other claimant holds the record, as does everyone it names.
   claim if result is :handed_over {
     every each in @claims {
@@ -75,6 +91,29 @@ pub fn Standing.outcome(self, giver: Int, recipient: Int) -> Outcome {
   claim if @custodian_ids == [giver] and @names.get(giver) is some(named) and named == [recipient] {
     if giver != recipient and @is_as_offered and @claims.is_empty() { result is :handed_over }
   }
+
+  // Nor is a record held back from a new custodian that everyone agrees on, by claims that the
+  // transfer honours.
+  claim if @is_as_offered and @custodian_ids.has(giver) and not @custodian_ids.has(recipient) {
+    if @names.get(giver) is some(named) {
+      spec is_agreed = every id in @custodian_ids {
+        @names.get(id) is some(own) and own.has(recipient)
+      }
+
+      spec is_shared = every each in @claims {
+        not each.is_sole and (named.has(each.community_id) or @custodian_ids.has(each.community_id))
+      }
+
+      spec is_unrivalled = named == [recipient]
+        and every each in @claims { each.community_id == recipient }
+      if is_agreed and (is_shared or is_unrivalled) { result.moves }
+    }
+  }
+
+  // Both parties are shown an open offer's outcomes. They tell a giver that has left nothing, and
+  // only tell of a claim to a community that's named, and so may see it.
+  claim (result is :no_longer_held) == not @custodian_ids.has(giver)
+  claim if result is :contested { @names.get(giver) is some(named) and named.has(recipient) }
 
   if not @custodian_ids.has(giver) { return :no_longer_held }
 

@@ -1,6 +1,7 @@
 const archive = 1
 const iwi = 2
 const hapu = 3
+const marae = 4
 
 // Each custodian names the same communities.
 fn held(
@@ -30,6 +31,13 @@ test "a claim holds a record back unless the transfer honours it" {
   expect held([archive], [iwi, hapu], [sole(iwi)]).outcome(archive, iwi) == :contested
   expect held([archive], [iwi, hapu], [sole(hapu)]).outcome(archive, iwi) == :contested
   expect held([archive], [iwi], [sole(iwi), sole(hapu)]).outcome(archive, iwi) == :contested
+}
+
+test "a record isn't shared past a claimant either, unless that already holds it" {
+  expect held([archive], [iwi, hapu], [share(marae)]).outcome(archive, iwi) == :contested
+  expect held([iwi], [iwi, hapu], [share(marae)]).outcome(iwi, hapu) == :contested
+  expect held([iwi], [iwi, hapu], [sole(hapu)]).outcome(iwi, hapu) == :contested
+  expect held([archive, marae], [iwi], [share(marae)]).outcome(archive, iwi) == :handed_over
 }
 
 test "a record stays if its custodians disagree, or the offer is out of date" {
