@@ -41,7 +41,13 @@ pub type Consent = allowed | awaiting | refused
 pub Consent is Json
 pub Consent is Row
 
-pub fn Custodian.terms(self) -> List<Text> { @conditions.terms + @restrictions.extra_terms }
+pub fn Custodian.terms(self) -> List<Text> {
+  claim every term: Text {
+    result.has(term) == (@conditions.terms.has(term) or @restrictions.extra_terms.has(term))
+  }
+
+  @conditions.terms + @restrictions.extra_terms
+}
 
 pub fn Custodian.allows_without_asking(self, purpose: Purpose) -> Bool {
   @conditions.allowed.has(purpose)

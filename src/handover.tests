@@ -224,3 +224,31 @@ test "a collection that moves whole keeps its id, and so does the part that stay
     expect iwi.get("/collections/{iwi.collection_of(haka)}").int_at("divided_from") == mixed
   })
 }
+
+test "terms last through a division, a second transfer and a change to the giver's conditions" {
+  with_server(() => {
+    (archive, iwi, hapu) = three_parties()
+    (tom, (tapes, hui)) = (enrol("Tom", "user"), one_record(archive, [iwi.id, hapu.id]))
+    papers = archive.start_collection("Papers")
+    minutes = archive.add_transcript(papers, "Minutes", hui)
+    _ = archive.add_recording(tapes, "Birds")
+    for each in [iwi, hapu] { each.set_conditions(["research"]) }
+    archive.set_conditions(["research"], terms: ["No names."])
+    archive.restrict(tapes, [], ["No copies."])
+    archive.restrict(papers, [], ["No quotes."])
+    (listening, reading) = (tom.ask(hui, "research"), tom.ask(minutes, "research"))
+
+    // The archive adds a term after the iwi has joined, so only the hapū inherits that one.
+    to_hapu = archive.offer(tapes, hapu)
+    _ = iwi.accept(archive.offer(tapes, iwi))
+    archive.set_conditions(["research"], terms: ["No films."])
+    _ = hapu.accept(to_hapu)
+    archive.set_conditions([])
+    iwi.name(hui, [hapu.id])
+    _ = hapu.accept(iwi.offer(iwi.collection_of(hui), hapu))
+
+    expect hapu.custodians(hui) == [hapu.id]
+    expect tom.terms(listening) == ["No copies.", "No films.", "No names."]
+    expect tom.terms(reading) == ["No films.", "No names.", "No quotes."]
+  })
+}

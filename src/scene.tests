@@ -71,6 +71,11 @@ pub fn Actor.set_conditions(self, allowed: [Str], refused: [Str] = [], terms: [S
   expect @put("/conditions", body.finish()).status() == 204
 }
 
+pub fn Actor.restrict(self, collection: Int, ask_first: [Str], extra_terms: [Str] = []) {
+  body = json.object().put("ask_first", ask_first).put("extra_terms", extra_terms).finish()
+  expect @put("/collections/{collection}/restrictions", body).status() == 204
+}
+
 pub fn Actor.try_ask(self, item: Str, purpose: Str) -> Reply {
   @post("/items/{item}/uses", json.object().put("purpose", purpose).put("note", "Please").finish())
 }
@@ -86,6 +91,11 @@ pub fn Actor.can_open(self, use_id: Int) -> Bool {
   if reply.status() == 200 { return true }
   expect reply.status() == 403 and not reply.contains("Content of")
   false
+}
+
+// Returns the terms that an allowed use is shown, in alphabetical order.
+pub fn Actor.terms(self, use_id: Int) -> List<Text> {
+  json.decode<List<Text>>(@get("/uses/{use_id}/content").json_at("terms")).sorted()
 }
 
 pub fn Actor.name(self, record: Str, community_ids: [Int]) {

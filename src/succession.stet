@@ -51,6 +51,21 @@ pub fn Succession.custodians(self) -> Custodians {
 
   claim every id, custodian in result { id == @recipient or @before.get(id) == some(custodian) }
 
+  // No term is lost. A transfer only saves restrictions, so the giver's terms have to be in those.
+  claim every term in @before[@giver].conditions.terms + @before[@giver].restrictions.extra_terms {
+    result[@recipient].restrictions.extra_terms.has(term)
+  }
+
+  claim if @before.get(@recipient) is some(own) {
+    every term in own.restrictions.extra_terms {
+      result[@recipient].restrictions.extra_terms.has(term)
+    }
+  }
+
+  // For the same reason, the recipient's conditions have to be left as they were.
+  claim result[@recipient].conditions
+    == if @before.get(@recipient) is some(own) { own.conditions } else { @recipient_conditions }
+
   var after = copy @before
   if not @giver_stays { _ = after.swap_remove(@giver) }
   after.put(@recipient, inherit(@heir(), @before[@giver]))
@@ -106,6 +121,56 @@ pub proof fn never_widens_new_requests(change: Succession, purpose: Purpose) {
   claim if consent.joint(change.custodians(), purpose, Map()) is :allowed {
     consent.joint(change.before, purpose, Map()) is :allowed
   }
+}
+
+// Whether `kept` is what's left of these decisions when a use is withdrawn and asked for again.
+spec fn is_asked_again(decisions: Decisions, kept: Decisions) -> Bool {
+  every id: Int {
+    kept.get(id)
+      == if decisions.get(id) is some(:refused | :not_granted_before) {
+        decisions.get(id)
+      } else {
+        none
+      }
+  }
+}
+
+// Nor to someone who withdraws a use and asks again, when that wouldn't have worked before.
+pub proof fn never_widens_asking_again(
+  change: Succession,
+  purpose: Purpose,
+  decisions: Decisions,
+  kept_before: Decisions,
+  kept_after: Decisions,
+) {
+  require is_asked_again(decisions, kept_before)
+  require is_asked_again(change.decisions(purpose, decisions), kept_after)
+
+  claim if consent.joint(change.custodians(), purpose, kept_after) is :allowed {
+    consent.joint(change.before, purpose, kept_before) is :allowed
+  }
+
+  after = change.custodians()
+  decided = change.decisions(purpose, decisions)
+  if consent.joint(after, purpose, kept_after) is :allowed {
+    prove after[change.recipient].consent(purpose, kept_after.get(change.recipient)) is :allowed
+    prove every id, custodian in change.before {
+      custodian.consent(purpose, kept_before.get(id)) is :allowed
+    } by {
+      if id != change.giver and id != change.recipient {
+        prove after.get(id) == some(custodian) and decided.get(id) == decisions.get(id)
+      }
+    }
+  }
+}
+
+// Every term that a user would have been shown before a transfer is still shown after it.
+pub proof fn keeps_every_term(change: Succession, id: Int, term: Text) {
+  require change.before.get(id) is some(custodian) and custodian.terms().has(term)
+
+  claim change.custodians()[if id == change.giver { change.recipient } else { id }]
+    .terms()
+    .has(term)
 }
 
 // A use that was allowed goes on exactly if the new custodian's own conditions allow its purpose.
