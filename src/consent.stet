@@ -82,6 +82,23 @@ pub fn Custodian.consent(self, purpose: Purpose, decision: Decision?) -> Consent
   }
 }
 
+// Consent turns on the decision and on three facts about the purpose, and on nothing else. So a
+// test of each combination of those shows that the list of awaiting uses, which is in SQL, follows
+// it.
+pub proof fn consent_has_few_cases(
+  one: Custodian,
+  purpose: Purpose,
+  other: Custodian,
+  other_purpose: Purpose,
+  decision: Decision?,
+) {
+  require one.conditions.allowed.has(purpose) == other.conditions.allowed.has(other_purpose)
+  require one.conditions.refused.has(purpose) == other.conditions.refused.has(other_purpose)
+  require one.restrictions.ask_first.has(purpose) == other.restrictions.ask_first.has(other_purpose)
+
+  claim one.consent(purpose, decision) == other.consent(other_purpose, decision)
+}
+
 // What an item's custodians say together.
 pub fn joint(custodians: Custodians, purpose: Purpose, decisions: Decisions) -> Consent {
   claim (result is :allowed)

@@ -41,12 +41,16 @@ pub fn Actor.start_collection(self, title: Str) -> Int {
   @post("/collections", json.object().put("title", title).finish()).int_at("id")
 }
 
+// Sends a statement straight to the database.
+pub fn execute(statement: sql.Statement) {
+  with db.Pool = db.new_pool(), db.Db = test_db.of_scene() {
+    db.transaction(tx => tx.execute(statement))
+  }
+}
+
 // Sends a statement straight to the database, and returns whether the named rule refused it.
 pub fn breaks(rule: Str, statement: sql.Statement) -> Bool {
-  with db.Pool = db.new_pool(), db.Db = test_db.of_scene() {
-    db.transaction(tx => tx.execute(statement)) catch e { return "{e.detail()}".contains(rule) }
-  }
-
+  execute(statement) catch e { return "{e.detail()}".contains(rule) }
   false
 }
 

@@ -105,7 +105,8 @@ fn seen_by(me: Party) -> sql.Rows<Use> {
 data UseId is Row { id: Int }
 
 // The uses for which `Custodian.consent` says that the caller is still to answer. It's said again
-// in SQL so that the list can be paged, and it decides nothing about access.
+// in SQL so that the list can be paged, and it decides nothing about access. A test compares the
+// two in every case.
 fn awaiting(me: Party) -> sql.Rows<UseId> {
   """
     select item_use.id

@@ -1,6 +1,7 @@
 import keys
 import server/scenarios
-import ./scene { Actor, enrol, test_keys, with_server }
+import ./consent { Conditions, Custodian, Restrictions }
+import ./scene { Actor, enrol, execute, test_keys, with_server }
 
 with scenarios
 with Keys, keys.KeyChecks = test_keys()
@@ -104,5 +105,53 @@ test "a custodian sees just the requests that await it" {
     waiting = archive.get("/uses?awaiting=true")
     expect waiting.int_at("items.size") == 1 and waiting.int_at("items.0.id") == ids[4]
     expect tom.get("/uses?awaiting=true").int_at("items.size") == 0
+  })
+}
+
+// Between them, the purposes are allowed, refused and neither, each in `ask_first` and out of it.
+const every_stance = Custodian {
+  conditions: Conditions {
+    allowed: [:cultural, :research],
+    refused: [:teaching, :exhibition],
+    terms: [],
+  },
+  restrictions: Restrictions { ask_first: [:research, :exhibition, :commercial], extra_terms: [] },
+}
+
+data Listed is Json { id: Int }
+
+test "the uses that await a custodian are those that its consent awaits, in every case" {
+  with_server(() => {
+    (iwi, hapu) = (enrol("Iwi", "community"), enrol("Hapū", "community"))
+    (tapes, papers) = (iwi.start_collection("Tapes"), iwi.start_collection("Papers"))
+    hui = iwi.add_recording(tapes, "Hui")
+    iwi.name(hui, [iwi.id, hapu.id])
+    _ = hapu.accept(iwi.offer(tapes, hapu))
+    _ = iwi.put("/conditions", json.encode(every_stance.conditions))
+    _ = iwi.put("/collections/{tapes}/restrictions", json.encode(every_stance.restrictions))
+
+    // None of these counts: its other collection's restrictions, or what its fellow custodian says.
+    iwi.restrict(papers, ["cultural"])
+    hapu.set_conditions(["publication"], ["research"])
+
+    var due = List<Listed>()
+    for at, decision in Decision.all.map(each => some(each)) + [none] {
+      (user, leaver) = (enrol("User {at}", "user"), enrol("Leaver {at}", "user"))
+      for purpose in Purpose.all {
+        (live, withdrawn) = (user.ask(hui, purpose.name), leaver.ask(hui, purpose.name))
+        _ = leaver.delete("/uses/{withdrawn}")
+        _ = hapu.decide(live, "refused")
+        if decision is some(word) {
+          execute(
+            "insert into decision select id, {iwi.id}, {word} from item_use where id >= {live}"
+          )
+        }
+
+        if every_stance.consent(purpose, decision) is :awaiting { due.push(Listed { id: live }) }
+      }
+    }
+
+    expect due.size == 12
+    expect json.decode<List<Listed>>(iwi.get("/uses?awaiting=true").json_at("items")) == due
   })
 }
