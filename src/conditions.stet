@@ -3,7 +3,7 @@ import error
 import server/db { Tx }
 import server/http { SignedIn }
 import server/verbs { Verbs }
-import ./access { Party }
+import ./access { Holding, Party }
 import ./consent { Conditions, Custodians, Purpose, Restrictions }
 
 pub fn add_routes(edit router: http.Router<Text>) {
@@ -54,15 +54,29 @@ fn show_restrictions(me: Party, edit tx: Tx, id: Int) -> Restrictions {
 
 // Returns the custodians of each of these collections, by the collection's id.
 pub fn load_custodians(edit tx: Tx, collection_ids: [Int]) -> Map<Int, Custodians> {
-  holdings = tx.all<access.Holding>("""
+  by_collection(tx.all<Holding>("""
     select * from {access.holdings()} holding
     where collection_id = any({collection_ids}) order by party_id
-    """)
+    """))
+}
 
-  var by_collection = Map<Int, Custodians>()
-  for each in holdings {
-    by_collection.get_or_insert(each.collection_id, Map()).put(each.party_id, each.custodian)
+fn by_collection(holdings: [Holding]) -> Map<Int, Custodians> {
+  // No custodian is left out, and each has its own conditions and its restrictions for that
+  // collection.
+  claim every each in holdings {
+    result.get(each.collection_id) is some(custodians) and custodians.has(each.party_id)
   }
 
-  by_collection
+  claim every collection_id, custodians in result {
+    every party_id, custodian in custodians {
+      holdings.has(Holding { collection_id, party_id, custodian })
+    }
+  }
+
+  var found = Map<Int, Custodians>()
+  for each in holdings {
+    found.get_or_insert(each.collection_id, Map()).put(each.party_id, each.custodian)
+  }
+
+  found
 }

@@ -49,6 +49,17 @@ pub fn Custodian.terms(self) -> List<Text> {
   @conditions.terms + @restrictions.extra_terms
 }
 
+// Returns the terms of all of an item's custodians, each once.
+pub fn all_terms(custodians: Custodians) -> List<Text> {
+  claim every _, custodian in custodians {
+    every term in custodian.terms() { result.has(term) }
+  }
+
+  var terms = Set<Text>()
+  for _, custodian in custodians { terms.extend(custodian.terms()) }
+  terms.keys()
+}
+
 pub fn Custodian.allows_without_asking(self, purpose: Purpose) -> Bool {
   @conditions.allowed.has(purpose)
     and not @conditions.refused.has(purpose)

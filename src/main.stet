@@ -21,6 +21,9 @@ import ./parties
 import ./transfers
 import ./uses
 
+// Its claims say when content may be read for a use, so nothing else may do that.
+claim never uses access.item_to_open except [uses.open_item]
+
 fn add_routes(edit router: http.Router<Text>) {
   parties.add_routes(edit router)
   collections.add_routes(edit router)

@@ -8,7 +8,7 @@ import server/http { Created }
 import server/owned
 import server/row
 import server/verbs { Verbs }
-import ./access { ItemId, Party }
+import ./access { Decided, ItemId, Party }
 import ./conditions
 import ./consent { Consent, Custodians, Decision, Decisions, Purpose }
 import ./items
@@ -138,15 +138,28 @@ fn Use.status(self, custodians: Custodians, decisions: Decisions) -> Status {
 
 // Returns the decisions on each of these uses, by the use's id.
 pub fn load_decisions(edit tx: Tx, use_ids: [Int]) -> Map<Int, Decisions> {
-  var by_use = Map.of(use_ids, id => (id, Decisions()))
-  rows = tx.all<access.Decided>(
-    "select * from {access.decisions()} decided where use_id = any({use_ids})"
+  by_use(
+    use_ids,
+    tx.all<Decided>("select * from {access.decisions()} decided where use_id = any({use_ids})"),
   )
-  for each in rows {
-    by_use.get_or_insert(each.use_id, Map()).put(each.party_id, each.decision)
+}
+
+fn by_use(use_ids: [Int], rows: [Decided]) -> Map<Int, Decisions> {
+  // No decision is left out, or counted for another use or another party.
+  claim every each in rows {
+    result.get(each.use_id) is some(decisions) and decisions.has(each.party_id)
   }
 
-  by_use
+  claim every use_id, decisions in result {
+    every party_id, decision in decisions { rows.has(Decided { use_id, party_id, decision }) }
+  }
+
+  var found = Map.of(use_ids, id => (id, Decisions()))
+  for each in rows {
+    found.get_or_insert(each.use_id, Map()).put(each.party_id, each.decision)
+  }
+
+  found
 }
 
 data Answer is Json { party_id: Int, consent: Consent, decision: Decision? }
@@ -239,15 +252,37 @@ data Content is Row { title: Text, content: Text }
 
 // This is the only way to an item's content for someone who doesn't hold it.
 fn open_item(me: Party, edit tx: Tx, id: Int) -> Opened {
+  // The use is the caller's own, and is of that item. It's allowed by the custodians of the item's
+  // collection, going by the decisions on that use.
   claim before access.item_to_open(opened) {
-    any Use.status(checked, _, _) returned status {
-      status is :allowed and checked.item_id == opened
+    any Use.status(checked, custodians, decisions) returned status {
+      status is :allowed
+        and checked.user_id == me.id
+        and checked.item_id == opened
+        and (any conditions.load_custodians(_, ids) returned loaded {
+          ids.has(checked.collection_id)
+            and identical(loaded.get(checked.collection_id), some(custodians))
+        })
+        and (any load_decisions(_, ids) returned loaded {
+          ids.has(checked.id) and identical(loaded.get(checked.id), some(decisions))
+        })
     }
   }
 
-  wanted = error.found(tx.find<Use>(seen_by(me).where("user_id = {me.id}"), id))
+  // The content comes with every term of every one of them.
+  claim if succeeds {
+    every Use.status(_, custodians, _) returned _ {
+      every _, custodian in custodians {
+        every term in custodian.terms() { result.terms.has(term) }
+      }
+    }
+  }
+
+  wanted = error.found(tx.find<Use>(seen_by(me), id))
+  if wanted.user_id != me.id { fail error.not_found() }
+
   custodians = conditions.load_custodians(edit tx, [wanted.collection_id])[wanted.collection_id]
-  decisions = load_decisions(edit tx, [id])[id]
+  decisions = load_decisions(edit tx, [wanted.id])[wanted.id]
   if wanted.status(custodians, decisions) is not :allowed {
     fail error.forbidden(
       "This use is withdrawn, or not every custodian allows it.",
@@ -258,9 +293,5 @@ fn open_item(me: Party, edit tx: Tx, id: Int) -> Opened {
   item = row.required(
     tx.one<Content>("select title, content from {access.item_to_open(wanted.item_id)}")
   )
-  Opened {
-    title: item.title,
-    content: item.content,
-    terms: Set.of(custodians.values().flat_map(custodian => custodian.terms())).keys(),
-  }
+  Opened { title: item.title, content: item.content, terms: consent.all_terms(custodians) }
 }

@@ -62,6 +62,26 @@ test "a stranger can't see, decide or borrow a use" {
   })
 }
 
+test "a use opens nothing for anyone else, or of any other item or collection" {
+  with_server(() => {
+    (archive, tom, waiata) = set_up()
+    (ana, papers) = (enrol("Ana", "user"), archive.start_collection("Papers"))
+    (words, haka) =
+      (archive.add_transcript(papers, "Words", waiata), archive.add_recording(1, "Haka"))
+    archive.set_conditions(["teaching"])
+    archive.restrict(papers, ["teaching"])
+    (lesson, study) = (tom.ask(waiata, "teaching"), tom.ask(waiata, "research"))
+    _ = archive.decide(study, "approved")
+    expect tom.can_open(lesson) and tom.can_open(study)
+
+    // A custodian can see the use, but it isn't its own.
+    for other in [archive, ana] { expect other.get("/uses/{study}/content").status() == 404 }
+    expect not ana.can_open(ana.ask(waiata, "research"))
+    expect not tom.can_open(tom.ask(haka, "research"))
+    expect not tom.can_open(tom.ask(words, "teaching"))
+  })
+}
+
 test "asking again loses an approval, and keeps a refusal" {
   with_server(() => {
     (archive, tom, waiata) = set_up()
