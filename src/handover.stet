@@ -10,7 +10,7 @@ import server/verbs { Verbs }
 import ./access { Concern, Decided, ItemId, Party, TransferredUse }
 import ./concerns
 import ./conditions
-import ./consent { Purpose, Restrictions }
+import ./consent { Decisions, Purpose, Restrictions }
 import ./placement { Claim, Outcome, Standing }
 import ./succession { Succession }
 import ./transfers { Transfer }
@@ -34,6 +34,27 @@ data Accepted is Json {
 }
 
 fn accept(me: Party, edit tx: Tx, id: Int) -> Accepted {
+  // Only the recipient of an open offer moves anything, and only the items that were placed so.
+  claim before move_part(_, transfer, from_id, item_ids, giver_stays) {
+    transfer.recipient_id == me.id
+      and transfer.state is :open
+      and any place_records(_, _, asked, _) returned placed {
+        asked == transfer and every item_id in item_ids {
+          any item in placed { item.id == item_id and item.is_in_part(from_id, giver_stays) }
+        }
+      }
+  }
+
+  // None of those is left behind.
+  claim if succeeds { place_records called }
+  claim if succeeds {
+    after place_records(_, _, _, _) returned placed {
+      every item in placed {
+        if item.outcome.moves { was_moved(item) }
+      }
+    }
+  }
+
   transfer = transfers.close(me, edit tx, id, :accepted)
   record_ids = tx.all<ItemId>("""
     select distinct place.record_id
@@ -141,20 +162,47 @@ fn load_claims(edit tx: Tx, record_ids: [ItemId]) -> Map<ItemId, List<Claim>> {
 
 // ## Moving them
 
+spec fn Placed.is_in_part(self, from_id: Int, giver_stays: Bool) -> Bool {
+  @collection_id == from_id
+    and if giver_stays { @outcome is :shared } else { @outcome is :handed_over }
+}
+
+spec fn was_moved(item: Placed) -> Bool {
+  any move_part(_, _, from_id, item_ids, giver_stays) returned _ {
+    item_ids.has(item.id) and item.is_in_part(from_id, giver_stays)
+  }
+}
+
 // A part is the items of one collection that end the same way. This moves each part that has this
 // outcome, and returns the collections that they end in.
 fn move_parts(edit tx: Tx, transfer: Transfer, placed: [Placed], outcome: Outcome) -> List<Int> {
+  require outcome.moves
+  claim if succeeds {
+    every item in placed {
+      if item.outcome == outcome { was_moved(item) }
+    }
+  }
+
   parts = placed.filter(item => item.outcome == outcome).group_by(item => item.collection_id)
   var collection_ids = List<Int>()
+  prove every item in placed {
+    if item.outcome == outcome {
+      parts.get(item.collection_id) is some(items) and items.has(item)
+    }
+  }
+
   for from_id, items in parts {
+    invariant every item in placed {
+      if item.outcome == outcome and not _rest.has(item.collection_id) { was_moved(item) }
+    }
+
     item_ids = items.map(item => item.id)
+    prove every item in items { item_ids.has(item.id) }
     collection_ids.push(move_part(edit tx, transfer, from_id, item_ids, outcome is :shared))
   }
 
   collection_ids
 }
-
-data NewCustody is Row { collection_id: Int, party_id: Int, restrictions: Restrictions }
 
 // Gives these items of one collection their new custodians, and returns the collection they end in.
 fn move_part(
@@ -164,6 +212,25 @@ fn move_part(
   item_ids: [ItemId],
   giver_stays: Bool,
 ) -> Int {
+  // One succession gives both the custodians and the decisions. It's between the offer's parties,
+  // and starts from those who held these items.
+  claim if succeeds {
+    any save_custodians(_, collection_id, change) returned _ {
+      collection_id == result
+        and (change.giver, change.recipient) == (transfer.giver_id, transfer.recipient_id)
+        and change.giver_stays == giver_stays
+        and (any conditions.load_custodians(_, _) returned loaded {
+          identical(loaded.get(from_id), some(change.before))
+        })
+        and conditions.of_party(_, transfer.recipient_id) returned change.recipient_conditions
+        and (any reopen_uses(_, _, same, ids) returned _ {
+          identical(same, change) and ids == item_ids
+        })
+    }
+  }
+
+  claim if succeeds { set_apart(_, from_id, item_ids) returned result }
+
   change = Succession {
     before: conditions.load_custodians(edit tx, [from_id])[from_id],
     giver: transfer.giver_id,
@@ -173,12 +240,7 @@ fn move_part(
   }
 
   collection_id = set_apart(edit tx, from_id, item_ids)
-  custody = access.for_handover().custody
-  tx.execute("delete from {custody} where collection_id = {collection_id}")
-  _ = tx.insert_all(custody, change.custodians().map((party_id, custodian) => {
-    NewCustody { collection_id, party_id, restrictions: custodian.restrictions }
-  }))
-
+  save_custodians(edit tx, collection_id, change)
   pass_on_names(edit tx, change, item_ids)
   reopen_uses(edit tx, transfer.id, change, item_ids)
   collection_id
@@ -202,6 +264,28 @@ fn set_apart(edit tx: Tx, from_id: Int, item_ids: [ItemId]) -> Int {
   id
 }
 
+data NewCustody is Row { collection_id: Int, party_id: Int, restrictions: Restrictions }
+
+fn save_custodians(edit tx: Tx, collection_id: Int, change: Succession) {
+  // What's saved is just the custodians that the succession gives, with their restrictions.
+  claim if succeeds {
+    any Tx.insert_all<access.Custody, sql.Everyone, NewCustody>(_, _, items, _) returned _ {
+      every each: NewCustody {
+        items.has(each)
+          == (each.collection_id == collection_id
+            and change.custodians().get(each.party_id) is some(custodian)
+            and each.restrictions == custodian.restrictions)
+      }
+    }
+  }
+
+  custody = access.for_handover().custody
+  tx.execute("delete from {custody} where collection_id = {collection_id}")
+  _ = tx.insert_all(custody, change.custodians().map((party_id, custodian) => {
+    NewCustody { collection_id, party_id, restrictions: custodian.restrictions }
+  }))
+}
+
 // A new custodian begins by naming the communities that it saw named in the offer.
 fn pass_on_names(edit tx: Tx, change: Succession, item_ids: [ItemId]) {
   all_names = access.for_handover().concerns
@@ -223,31 +307,77 @@ fn pass_on_names(edit tx: Tx, change: Succession, item_ids: [ItemId]) {
 data Use is Row { id: Int, purpose: Purpose, is_live: Bool }
 
 // Withdrawn uses get new decisions too, since asking again revives their refusals.
-fn reopen_uses(edit tx: Tx, transfer_id: Int, change: Succession, item_ids: [ItemId]) {
-  every_row = access.for_handover()
-  found = tx.all<Use>("""
-    select id, purpose, state = 'live' as is_live from {every_row.uses}
+fn load_uses(edit tx: Tx, item_ids: [ItemId]) -> List<Use> {
+  tx.all<Use>("""
+    select id, purpose, state = 'live' as is_live from {access.for_handover().uses}
     where item_id = any({item_ids}::uuid[]) and state <> 'replaced'
     """)
-  use_ids = found.map(each => each.id)
-  before = uses.load_decisions(edit tx, use_ids)
-  recipient = change.custodians()[change.recipient]
+}
 
-  var decided = List<Decided>(), report = List<TransferredUse>()
-  for Use { id, purpose, is_live } in found {
-    after = change.decisions(purpose, before[id])
-    for party_id, decision in after { decided.push(Decided { use_id: id, party_id, decision }) }
-    if is_live {
-      report.push(TransferredUse {
-        transfer_id,
-        use_id: id,
-        was_allowed: consent.joint(change.before, purpose, before[id]) is :allowed,
-        consent: recipient.consent(purpose, after.get(change.recipient)),
-      })
+fn reopen_uses(edit tx: Tx, transfer_id: Int, change: Succession, item_ids: [ItemId]) {
+  // What's saved for each of these items' uses is just what the succession makes of its decisions.
+  claim if succeeds {
+    any load_uses(_, ids) returned found {
+      ids == item_ids and any uses.load_decisions(_, use_ids) returned before {
+        (every each in found { use_ids.has(each.id) })
+          and any Tx.insert_all<access.UseDecisions, sql.Everyone, Decided>(
+            _, _, items, _,
+          ) returned _ { items == inherited_decisions(change, found, before) }
+      }
     }
   }
 
+  found = load_uses(edit tx, item_ids)
+  use_ids = found.map(each => each.id)
+  before = uses.load_decisions(edit tx, use_ids)
+
+  every_row = access.for_handover()
   tx.execute("delete from {every_row.decisions} where use_id = any({use_ids})")
-  _ = tx.insert_all(every_row.decisions, decided)
-  _ = tx.insert_all(every_row.transferred_uses, report)
+  _ = tx.insert_all(every_row.decisions, inherited_decisions(change, found, before))
+  _ = tx.insert_all(every_row.transferred_uses, report(transfer_id, change, found, before))
+}
+
+// The keys of `before` are uses' ids.
+fn inherited_decisions(
+  change: Succession,
+  found: [Use],
+  before: Map<Int, Decisions>,
+) -> List<Decided> {
+  claim every each in found {
+    every party_id, decision in change.decisions(each.purpose, before[each.id]) {
+      result.has(Decided { use_id: each.id, party_id, decision })
+    }
+  }
+
+  claim every saved in result {
+    any each in found {
+      each.id == saved.use_id
+        and change.decisions(each.purpose, before[each.id]).get(saved.party_id)
+          == some(saved.decision)
+    }
+  }
+
+  found.flat_map(each => {
+    after = change.decisions(each.purpose, before[each.id])
+    after.map((party_id, decision) => Decided { use_id: each.id, party_id, decision })
+  })
+}
+
+// Says how each live use stands with the recipient.
+fn report(
+  transfer_id: Int,
+  change: Succession,
+  found: [Use],
+  before: Map<Int, Decisions>,
+) -> List<TransferredUse> {
+  recipient = change.custodians()[change.recipient]
+  found.filter(each => each.is_live).map(each => {
+    after = change.decisions(each.purpose, before[each.id])
+    TransferredUse {
+      transfer_id,
+      use_id: each.id,
+      was_allowed: consent.joint(change.before, each.purpose, before[each.id]) is :allowed,
+      consent: recipient.consent(each.purpose, after.get(change.recipient)),
+    }
+  })
 }

@@ -21,8 +21,10 @@ import ./parties
 import ./transfers
 import ./uses
 
-// Its claims say when content may be read for a use, so nothing else may do that.
+// These two handlers claim when content may be read for a use, and when items may move. So nothing
+// else may do either.
 claim never uses access.item_to_open except [uses.open_item]
+claim never uses handover.move_part except [handover.accept]
 
 fn add_routes(edit router: http.Router<Text>) {
   parties.add_routes(edit router)
