@@ -322,6 +322,7 @@ pub data EveryRow {
   transferred_uses: sql.Writable<TransferredUse, sql.Everyone>,
   uses: sql.Rows<Uses>,
   claims: sql.Rows<Claims>,
+  offered_items: sql.Rows<OfferedItems>,
 }
 
 // An acceptance changes whose rows are whose, so it can't be held to one party's. package.stet lets
@@ -336,5 +337,6 @@ pub fn for_handover() -> EveryRow {
     transferred_uses: TransferredUse.rows(),
     uses: Uses.rows().read_only(),
     claims: Claims.rows().read_only(),
+    offered_items: OfferedItems.rows().read_only(),
   }
 }

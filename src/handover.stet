@@ -55,6 +55,8 @@ fn accept(me: Party, edit tx: Tx, id: Int) -> Accepted {
     }
   }
 
+  claim if succeeds { last is_carried_out returned true }
+
   transfer = transfers.close(me, edit tx, id, :accepted)
   record_ids = tx.all<ItemId>("""
     select distinct place.record_id
@@ -81,6 +83,7 @@ fn accept(me: Party, edit tx: Tx, id: Int) -> Accepted {
   // part, since the giver still holds it.
   handed_over_in = move_parts(edit tx, transfer, placed, :handed_over)
   shared_in = move_parts(edit tx, transfer, placed, :shared)
+  if not is_carried_out(edit tx, transfer) { panic("an acceptance left rows as they were") }
 
   Accepted {
     handed_over: placed.count(item => item.outcome is :handed_over),
@@ -380,4 +383,43 @@ fn report(
       consent: recipient.consent(each.purpose, after.get(change.recipient)),
     }
   })
+}
+
+// ## Checking what was saved
+
+// A proof can't see what a statement does, so this reads back whether they reached every row. As a
+// rule of the database's, its triggers would make an acceptance a quarter slower.
+fn is_carried_out(edit tx: Tx, transfer: Transfer) -> Bool {
+  every_row = access.for_handover()
+
+  // Each offered item is held as its outcome says.
+  misplaced = tx.all<ItemId>("""
+    select place.id
+    from {every_row.offered_items} join {access.places()} place on place.id = offered_item.item_id
+    where offered_item.transfer_id = {transfer.id} and (
+      offered_item.outcome is null
+      or (offered_item.outcome in ('handed_over', 'shared') and not exists (
+        select 1 from {every_row.custody}
+        where custody.collection_id = place.collection_id and custody.party_id = {transfer.recipient_id}))
+      or (offered_item.outcome in ('handed_over', 'no_longer_held')) = exists (
+        select 1 from {every_row.custody}
+        where custody.collection_id = place.collection_id and custody.party_id = {transfer.giver_id}))
+    """)
+
+  // Each live use of what moved is in the report, and no use is left with the word of a giver that
+  // has gone, which would count for nothing.
+  missed = tx.all<Int>("""
+    select item_use.id
+    from {every_row.offered_items} join {every_row.uses} on item_use.item_id = offered_item.item_id
+    where offered_item.transfer_id = {transfer.id} and item_use.state <> 'replaced'
+      and offered_item.outcome in ('handed_over', 'shared') and (
+        (item_use.state = 'live' and not exists (
+          select 1 from {every_row.transferred_uses}
+          where transferred_use.transfer_id = {transfer.id} and transferred_use.use_id = item_use.id))
+        or (offered_item.outcome = 'handed_over' and exists (
+          select 1 from {every_row.decisions}
+          where decision.use_id = item_use.id and decision.party_id = {transfer.giver_id})))
+    """)
+
+  misplaced.is_empty() and missed.is_empty()
 }

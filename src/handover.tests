@@ -1,5 +1,7 @@
 import keys
+import server/db
 import server/scenarios
+import server/test_db
 import ./scene { Actor, breaks, enrol, test_keys, with_server }
 
 with scenarios
@@ -64,6 +66,57 @@ fn one_record(holder: Actor, community_ids: [Int]) -> (Int, Text) {
   record = holder.add_recording(tapes, "Hui")
   holder.name(record, community_ids)
   (tapes, record)
+}
+
+// A step that an acceptance might leave out.
+type Slip = nothing | outcome | recipient_joining | giver_leaving | live_use | withdrawn_use
+
+// Hands over the only item in the database with plain statements, but for one step.
+fn accept_by_hand(edit tx: db.Tx, slip: Slip) {
+  tx.execute("update transfer set state = 'accepted'")
+  outcome: Outcome = if slip is :recipient_joining { :shared } else { :handed_over }
+  if slip is not :outcome { tx.execute("update offered_item set outcome = {outcome}") }
+  if slip is not (:outcome | :recipient_joining) {
+    tx.execute("insert into custody select collection_id, recipient_id from transfer")
+    if slip is not :giver_leaving {
+      tx.execute("delete from custody where party_id in (select giver_id from transfer)")
+    }
+  }
+
+  if slip is not :live_use {
+    tx.execute("""
+      insert into transferred_use
+      select transfer.id, item_use.id, false, 'awaiting' from transfer, item_use
+      where item_use.state = 'live'
+      """)
+  }
+
+  if slip is not :withdrawn_use {
+    tx.execute("""
+      update decision
+      set party_id = (select recipient_id from transfer), decision = 'not_granted_before'
+      """)
+  }
+}
+
+test "an acceptance that leaves a step out is noticed before it's committed" {
+  slip = each(Slip.all)
+  with_server(() => {
+    (archive, iwi, _) = three_parties()
+    (tom, (tapes, hui)) = (enrol("Tom", "user"), one_record(archive, [iwi.id]))
+    (_, lesson) = (tom.ask(hui, "research"), tom.ask(hui, "teaching"))
+    _ = archive.decide(lesson, "refused")
+    _ = tom.delete("/uses/{lesson}")
+    _ = archive.offer(tapes, iwi)
+
+    with db.Pool = db.new_pool(), db.Db = test_db.of_scene() {
+      db.transaction(tx => {
+        accept_by_hand(edit tx, slip)
+        transfer = row.required(tx.one<Transfer>("select * from transfer"))
+        expect is_carried_out(edit tx, transfer) == (slip is :nothing)
+      })
+    }
+  })
 }
 
 test "earlier permissions go on, wait or stop, by the community's own conditions" {
