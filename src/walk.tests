@@ -1,6 +1,6 @@
 // Long random histories through the real server. After each step this looks for the harms that
 // NOTES.md rules out, going only by what was sent and what the server shows. It calls none of the
-// rules.
+// rules, and has its own plain version of where a record goes.
 import json { Json }
 import keys
 import random
@@ -26,6 +26,17 @@ data Restricted is Json { ask_first: List<Text>, extra_terms: List<Text> }
 // Where an item is, and each of its custodians' restrictions, by the custodian's id.
 data Held { collection_id: Int, custodians: Map<Int, Restricted> }
 
+// `named` is whom the giver named for each offered record. Items that were added later have
+// positions from `item_count` on.
+data Offer {
+  id: Int,
+  collection_id: Int,
+  giver: Int,
+  recipient: Int,
+  named: Map<Int, List<Int>>,
+  item_count: Int,
+}
+
 // Items and records go by their positions in `items`, and parties by their ids.
 data World {
   rng: random.Rng,
@@ -38,8 +49,14 @@ data World {
   verdicts: Map<(Int, Int, Text), Verdict> = Map(),  // By party, item and purpose.
   // The id and whether it's sole, by record and party.
   claims: Map<(Int, Int), (Int, Bool)> = Map(),
+  names: Map<(Int, Int), List<Int>> = Map(),  // By record and custodian.
+  open_offers: List<Offer> = [],
   step: Int = 0,
+
+  // A history goes on until it has reached each of these cases.
   moves: Int = 0,
+  overlaps: Int = 0,
+  stale_offers: Int = 0,
 }
 
 // ## What the server shows
@@ -119,39 +136,210 @@ fn World.any_custodian(edit self, item: Int) -> Actor {
 
 fn World.any_community(edit self) -> Actor { @holders[1 + @rng.below(3)] }
 
-fn World.transfer(edit self) {
-  record = @rng.below(record_count)
-  (giver, recipient) = (@any_custodian(record), @any_community())
-  named = [recipient.id] + @holders[1..].map(each => each.id).filter(_ => @rng.below(3) == 0)
+fn World.named_by(self, custodian: Int, record: Int) -> List<Int> {
+  @names.get((record, custodian)) else []
+}
+
+// The giver names this community and perhaps others, and its fellow custodians usually agree.
+fn World.name(edit self, record: Int, giver: Int, community: Int) {
+  named = @holders[1..].map(each => each.id).filter(id => id == community or @rng.below(3) == 0)
   for id in @custodians(record) {
-    if id == giver.id or @rng.below(4) > 0 { @holder(id).name(@items[record].id, named) }
+    if id == giver or @rng.below(4) > 0 {
+      @holder(id).name(@items[record].id, named)
+      @names.put((record, id), named)
+    }
+  }
+}
+
+// Offers a record's collection to one of the communities that it names, or to each of them.
+fn World.make_offers(edit self) {
+  record = @rng.below(record_count)
+  (giver, community) = (@any_custodian(record), @any_community())
+  @name(record, giver.id, community.id)
+  for recipient in if @rng.below(2) == 0 { @named_by(giver.id, record) } else { [community.id] } {
+    @offer(@held[record].collection_id, giver, recipient)
+  }
+}
+
+fn World.offer(edit self, collection_id: Int, giver: Actor, recipient: Int) {
+  reply = giver.try_offer(collection_id, @holder(recipient))
+  is_open = @open_offers.any(each => {
+    (each.collection_id, each.giver, each.recipient) == (collection_id, giver.id, recipient)
+  })
+
+  expect reply.status() == if giver.id == recipient { 400 } else if is_open { 409 } else { 201 }
+  if reply.status() != 201 { return }
+
+  var named = Map<Int, List<Int>>()
+  for record in 0..record_count {
+    ids = @named_by(giver.id, record)
+    if @held[record].collection_id == collection_id and ids.has(recipient) {
+      named.put(record, ids)
+    }
   }
 
-  offer = giver.try_offer(@held[record].collection_id, recipient)
-  expect (offer.status() == 201) == (giver.id != recipient.id)
-  if giver.id == recipient.id { return }
+  expect reply.int_at("item_count") == @items.count(item => named.has(item.record))
+  id = reply.int_at("id")
+  @open_offers.push(Offer {
+    id,
+    collection_id,
+    giver: giver.id,
+    recipient,
+    named,
+    item_count: @items.size,
+  })
+}
 
-  (was_open, was_unguarded) = (@open_uses().map(each => each.id), @probe("Before"))
-  accepted = recipient.accept(offer.int_at("id"))
-  if accepted.status() == 200 {
-    @moves += 1
-  } else {
-    expect accepted.text_at("code") == "nothing_can_move"
-    _ = recipient.post("/transfers/{offer.int_at("id")}/decline")
+// What NOTES.md says that accepting now does with a record.
+fn World.outcome(self, offer: Offer, record: Int) -> Text {
+  (holders, named) = (@custodians(record), @named_by(offer.giver, record))
+  if not holders.has(offer.giver) { return "no_longer_held" }
+  if named != offer.named[record] or @items[offer.item_count..].any(item => item.record == record) {
+    return "changed_since_offer"
   }
 
-  expect @open_uses().all(each => was_open.has(each.id))
+  claimants = @claims.filter_map((key, _) => if key.0 == record { some(key.1) } else { none })
+  for claimant in claimants {
+    if not (named + holders).has(claimant) { return "contested" }
+    (_, is_sole) = @claims[(record, claimant)]
+    if is_sole and Set.of(claimants + named).size > 1 { return "contested" }
+  }
+
+  is_new = not holders.has(offer.recipient)
+  if is_new and holders.any(id => not @named_by(id, record).has(offer.recipient)) {
+    return "not_agreed"
+  }
+
+  after = holders + [offer.recipient]
+  if not named.has(offer.giver) and named.all(id => after.has(id)) { return "handed_over" }
+  if is_new { "shared" } else { "already_held" }
+}
+
+fn is_move(outcome: Str) -> Bool { outcome == "handed_over" or outcome == "shared" }
+
+data SeenOutcome is Json { id: Text, outcome: Text }
+
+fn listed_outcomes(actor: Actor, offer: Offer) -> Map<Text, Text> {
+  listed = json.decode<List<SeenOutcome>>(actor.get("/transfers/{offer.id}/items").json_at("items"))
+  Map.of(listed, each => (each.id, each.outcome))
+}
+
+// Any open offer may be answered, however much has changed since it was made.
+fn World.answer_offer(edit self) {
+  if @open_offers.is_empty() { return }
+  offer = @open_offers.remove(@rng.below(@open_offers.size))
+  (giver, recipient) = (@holder(offer.giver), @holder(offer.recipient))
+  offered = @items[..offer.item_count].filter(item => offer.named.has(item.record))
+  outcomes = Map.of(offered, item => (item.id, @outcome(offer, item.record)))
+  for each in [giver, recipient] { expect listed_outcomes(each, offer) == outcomes }
+
+  if outcomes.any((_, each) => each == "no_longer_held" or each == "changed_since_offer") {
+    @stale_offers += 1
+  }
+
+  if outcomes.any((_, each) => is_move(each)) and @rng.below(8) > 0 {
+    return @accept(offer, outcomes)
+  }
+
+  if not outcomes.any((_, each) => is_move(each)) {
+    expect recipient.accept(offer.id).text_at("code") == "nothing_can_move"
+  }
+
+  match @rng.below(3) {
+    0 => expect giver.post("/transfers/{offer.id}/withdraw").status() == 204
+    1 => expect recipient.post("/transfers/{offer.id}/decline").status() == 204
+    else => @open_offers.push(offer)
+  }
+
+  expect @read_held() == @held
+}
+
+// `outcomes` has each offered item's, by the item's id.
+fn World.accept(edit self, offer: Offer, outcomes: Map<Text, Text>) {
+  (uses_before, was_unguarded) = (@live_uses(), @probe("Before"))
+  accepted = @holder(offer.recipient).accept(offer.id)
+  expect accepted.int_at("held_back") == outcomes.count((_, each) => not is_move(each))
+  expect listed_outcomes(@holder(offer.giver), offer) == outcomes
   for at, is_unguarded in @probe("After") { expect was_unguarded[at] or not is_unguarded }
+  @check_reopened(offer, outcomes, uses_before)
+
+  @moves += 1
+  if @open_offers.any(other => other.named.any((record, _) => offer.named.has(record))) {
+    @overlaps += 1
+  }
 
   after = @read_held()
-  for at in 0..@items.size {
-    @check_custody(at, after[at], giver.id, recipient.id)
-    if after[at].custodians.keys() != @custodians(at) {
-      @pass_on_verdicts(at, after[at], giver.id, recipient.id)
+  ends = @items.map(item => outcomes.get(item.id) else "not_offered")
+  @check_division(ends, after)
+  for at, end in ends {
+    if not is_move(end) {
+      expect after[at] == @held[at]
+      continue
+    }
+
+    expect after[at].custodians.has(offer.recipient)
+    expect after[at].custodians.has(offer.giver) == (end == "shared")
+    @check_custody(at, after[at], offer.giver, offer.recipient)
+    @pass_on_verdicts(at, after[at], offer.giver, offer.recipient)
+    if at < record_count {
+      if not @held[at].custodians.has(offer.recipient) {
+        @names.put((at, offer.recipient), offer.named[at])
+      }
+
+      if end == "handed_over" { _ = @names.swap_remove((at, offer.giver)) }
     }
   }
 
   @held = after
+}
+
+data SeenReport is Json { use_id: Int, was_allowed: Bool, consent: Text }
+
+// No use opens, and the report has each live use of what moved. Other uses are as they were.
+fn World.check_reopened(self, offer: Offer, outcomes: Map<Text, Text>, before: [SeenUse]) {
+  var reports = List<SeenReport>()
+  for at, now in @live_uses() {
+    was_allowed = before[at].status == "allowed"
+    expect was_allowed or not @user.can_open(now.id)
+    if not is_move(outcomes.get(now.item_id) else "not_offered") {
+      expect now == before[at]
+      continue
+    }
+
+    expect now.custodians.all(
+      each => each.party_id == offer.recipient or before[at].custodians.has(each)
+    )
+    answer = now.custodians.first_where(each => each.party_id == offer.recipient)
+      else panic("the recipient is a custodian")
+    reports.push(SeenReport { use_id: now.id, was_allowed, consent: answer.consent })
+    if was_allowed and @stances.get((offer.recipient, now.purpose)) is some(:allows) {
+      expect now.status == "allowed"
+    }
+  }
+
+  listed = @holder(offer.recipient).get("/transfers/{offer.id}/uses").json_at("items")
+  expect json.decode<List<SeenReport>>(listed) == reports
+}
+
+// Items end in one collection just if they began in one and ended the same way. The id goes to the
+// part that stays, or else to the shared one, and any other part says where it came from.
+fn World.check_division(self, ends: [Str], after: [Held]) {
+  parts = ends.map(end => if end == "handed_over" { 2 } else if end == "shared" { 1 } else { 0 })
+  for at, before in @held {
+    var keeps_id = true
+    for other in 0..@items.size {
+      was_together = @held[other].collection_id == before.collection_id
+      is_together = after[other].collection_id == after[at].collection_id
+      expect is_together == (was_together and parts[other] == parts[at])
+      if was_together and parts[other] < parts[at] { keeps_id = false }
+    }
+
+    expect (after[at].collection_id == before.collection_id) == keeps_id
+    if not keeps_id {
+      part = @holder(after[at].custodians.keys()[0]).get("/collections/{after[at].collection_id}")
+      expect part.int_at("divided_from") == before.collection_id
+    }
+  }
 }
 
 fn World.check_custody(self, item: Int, after: Held, giver: Int, recipient: Int) {
@@ -217,6 +405,20 @@ fn World.restrict(edit self) {
   expect holder.put("/collections/{collection_id}/restrictions", json.encode(new)).status() == 204
   for edit each in @held {
     if each.collection_id == collection_id { each.custodians.put(holder.id, new) }
+  }
+}
+
+// Either of these makes an open offer of the record stale.
+fn World.rename_or_transcribe(edit self) {
+  record = @rng.below(record_count)
+  holder = @any_custodian(record)
+  if @items.size == 8 or @rng.below(2) == 0 { return @name(record, holder.id, @any_community().id) }
+
+  reply = holder.try_add(@held[record].collection_id, "transcript", "Late words", @items[record].id)
+  expect reply.status() == if @held[record].custodians.size == 1 { 201 } else { 409 }
+  if reply.status() == 201 {
+    @items.push(Item { id: reply.text_at("id"), record })
+    @held.push(copy @held[record])
   }
 }
 
@@ -321,21 +523,24 @@ test "no history loses a custodian or a term, widens access or settles a claim" 
   seed = each(1..=12)
   with_server(() => {
     var world = new_world(seed)
-    for step in 0..70 {
-      world.step = step
-      match world.rng.below(15) {
+    while world.step < 80 or world.moves < 4 or world.overlaps == 0 or world.stale_offers == 0 {
+      world.step += 1
+      expect world.step <= 300
+      match world.rng.below(21) {
         0..=2 => world.ask_or_withdraw()
         3..=4 => world.change_conditions()
         5..=7 => world.decide()
         8..=9 => world.claim_or_withdraw()
         10..=11 => world.restrict()
-        else => world.transfer()
+        12 => world.rename_or_transcribe()
+        13..=15 => world.make_offers()
+        else => world.answer_offer()
       }
 
       world.check_open_uses()
       world.check_awaiting()
     }
 
-    expect world.moves >= 2 and world.read_held() == world.held
+    expect world.read_held() == world.held
   })
 }
