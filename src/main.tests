@@ -1,10 +1,11 @@
 // Races, failures, and searches that try every route.
+import json
 import keys
 import tasks
 import server/access_test { Customer }
 import server/request_search
 import server/scenarios
-import ./scene { Actor, enrol, test_keys, with_server }
+import ./scene { Actor, enrol, test_keys, with_distinct_ids, with_server }
 
 with scenarios
 with Keys, keys.KeyChecks = test_keys()
@@ -85,13 +86,15 @@ fn set_up_customer(name: Str) -> Customer {
   records = ["hui", "haka", "birds"].map(title => archive.add_recording(tapes, "{name} {title}"))
   _ = archive.add_transcript(tapes, "{name} minutes", records[0])
   _ = archive.try_add(tapes, "description", "{name} notes", records[2])
-  iwi.set_conditions(["research", "cultural"], ["commercial"])
+  iwi.set_conditions(["research", "cultural"], ["commercial", "ai_training"], ["Ask.", "Tell."])
   _ = archive.put(
     "/collections/{tapes}/restrictions",
     `{"ask_first":[],"extra_terms":["Be kind."]}`,
   )
   _ = archive.decide(user.ask(records[0], "research"), "approved")
   _ = user.ask(records[1], "teaching")
+  permission = json.object().put("user_id", user.id).put("purpose", "commercial").put("note", "")
+  _ = archive.post("/items/{records[2]}/permissions", permission.finish())
   _ = iwi.try_claim(records[1])
 
   archive.name(records[0], [iwi.id])
@@ -105,7 +108,7 @@ fn set_up_customer(name: Str) -> Customer {
 
 test "each route keeps strangers out" {
   set_time_limit(10m)
-  access_test.run(with_server, set_up_customer, [
+  access_test.run(with_distinct_ids, set_up_customer, [
     :shared("/parties/*"),  // Who takes part and their conditions are no secret.
 
     // Any party can be named, offered a collection or given a permission.

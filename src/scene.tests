@@ -17,6 +17,17 @@ pub fn test_keys() -> FakeKeys {
 
 pub fn with_server(scene: fn()) { test_db.run(main.main, database.Migrations.steps, scene) }
 
+// No two tables share an id here, so a test that makes up requests can tell which kind each is.
+pub fn with_distinct_ids(scene: fn()) {
+  test_db.run(main.main, database.Migrations.steps, scene: scene, inserts: [
+    "alter sequence party_id_seq restart 11000",
+    "alter sequence collection_id_seq restart 12000",
+    "alter sequence item_use_id_seq restart 13000",
+    "alter sequence transfer_id_seq restart 14000",
+    "alter sequence claim_id_seq restart 15000",
+  ])
+}
+
 pub fn with_token(name: Str, token: Str) -> TestClient {
   as_user(name).with_header("authorization", "Bearer {token}")
 }
