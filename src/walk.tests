@@ -497,6 +497,47 @@ fn World.check_awaiting(self) {
   }
 }
 
+data ListedItem is Json { id: Text }
+data Listed is Json { id: Int }
+
+fn listed_items(actor: Actor, path: Str) -> Set<Text> {
+  Set.of(json.decode<List<ListedItem>>(actor.get(path).json_at("items")).map(each => each.id))
+}
+
+fn listed_ids(actor: Actor, path: Str) -> Set<Int> {
+  Set.of(json.decode<List<Listed>>(actor.get(path).json_at("items")).map(each => each.id))
+}
+
+// A party's lists have all that it holds or that concerns it, and nothing else. No collection here
+// began empty, so this also finds an empty one that a transfer left behind.
+fn World.check_lists(self, party: Actor) {
+  positions = List.filled_by(@items.size, at => at)
+  held = positions.filter(at => @custodians(at).has(party.id))
+  expect listed_items(party, "/items") == Set.of(held.map(at => @items[at].id))
+  expect listed_ids(party, "/collections") == Set.of(held.map(at => @held[at].collection_id))
+  expect list_uses(party, "user_id={@user.id}")
+    == list_uses(@user).filter(each => held.has(@item_of(each)))
+
+  named = positions.filter(at => @custodians(at).any(id => @named_by(id, at).has(party.id)))
+  expect listed_items(party, "/records-about-us") == Set.of(named.map(at => @items[at].id))
+
+  due_offers = @open_offers.filter(offer => offer.recipient == party.id).map(offer => offer.id)
+  expect listed_ids(party, "/transfers?awaiting=true") == Set.of(due_offers)
+
+  var seen_claims = Set<Int>(), due_claims = Set<Int>()
+  for (record, claimant), (id, is_sole) in @claims {
+    if held.has(record) or named.has(record) or @claims.has((record, party.id)) {
+      seen_claims.add(id)
+    }
+
+    is_unmet = is_sole or not @custodians(record).has(claimant)
+    if held.has(record) and claimant != party.id and is_unmet { due_claims.add(id) }
+  }
+
+  expect listed_ids(party, "/claims") == seen_claims
+  expect listed_ids(party, "/claims?awaiting=true") == due_claims
+}
+
 // Three records share a collection. One's transcript is beside it, and another's is with the
 // fourth.
 fn new_world(seed: Int) -> World {
@@ -518,7 +559,7 @@ fn new_world(seed: Int) -> World {
   world
 }
 
-test "no history loses a custodian or a term, widens access or settles a claim" {
+test "no history loses a custodian or term, widens access, settles a claim or shows the wrong rows" {
   set_time_limit(5m)
   seed = each(1..=12)
   with_server(() => {
@@ -539,6 +580,7 @@ test "no history loses a custodian or a term, widens access or settles a claim" 
 
       world.check_open_uses()
       world.check_awaiting()
+      world.check_lists(world.holders[world.step % world.holders.size])
     }
 
     expect world.read_held() == world.held
