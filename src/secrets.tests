@@ -112,7 +112,8 @@ test "a giver that has left learns nothing of what becomes of a record" {
   // By asking for a use it would become a user, and those see each custodian's answer.
   two_worlds.run(with_server, except: ["POST /items/:id/uses"], worlds => {
     cast = assemble()
-    onward = cast.named.get("/transfers").int_at("items.1.id")
+    offers = cast.named.get("/transfers")
+    (stale, onward) = (offers.int_at("items.0.id"), offers.int_at("items.1.id"))
     _ = worlds.secretly(cast.iwi.client, clients([cast.giver]), () => {
       _ = cast.iwi.decide(cast.lesson, "refused")
       expect cast.user.delete("/uses/{cast.lesson}").status() == 204
@@ -125,5 +126,6 @@ test "a giver that has left learns nothing of what becomes of a record" {
     })
 
     expect cast.giver.post("/transfers/{onward}/decline").status() == 404
+    expect cast.named.post("/transfers/{stale}/decline").status() == 204
   })
 }

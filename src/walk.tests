@@ -151,11 +151,16 @@ fn World.name(edit self, record: Int, giver: Int, community: Int) {
   }
 }
 
-// Offers a record's collection to one of the communities that it names, or to each of them.
+// Names a community for a record and most of those beside it, and offers their collection to that
+// one, or to each that the record names.
 fn World.make_offers(edit self) {
   record = @rng.below(record_count)
   (giver, community) = (@any_custodian(record), @any_community())
-  @name(record, giver.id, community.id)
+  for other in 0..record_count {
+    is_beside = @held[other].collection_id == @held[record].collection_id
+    if other == record or (is_beside and @rng.below(4) > 0) { @name(other, giver.id, community.id) }
+  }
+
   for recipient in if @rng.below(2) == 0 { @named_by(giver.id, record) } else { [community.id] } {
     @offer(@held[record].collection_id, giver, recipient)
   }
