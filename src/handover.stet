@@ -200,7 +200,6 @@ fn move_parts(edit tx: Tx, transfer: Transfer, placed: [Placed], outcome: Outcom
     }
 
     item_ids = items.map(item => item.id)
-    prove every item in items { item_ids.has(item.id) }
     collection_ids.push(move_part(edit tx, transfer, from_id, item_ids, outcome is :shared))
   }
 
