@@ -9,6 +9,8 @@ The spec is a brief, so these are decisions that the owner may want to change.
 - **Should a claim pause a record's uses?** It doesn't. The present custodians go on deciding.
 - **How do people find items?** There's no public catalogue, since a title can be sensitive. An item's id is random, and any party that has been told it can ask for a use, or if it's a community, make a claim.
 - **Should joint custodians be able to add a transcript?** They can't, since the others would become its custodians without accepting it.
+- **Should ids hide how busy the service is?** Uses, claims, transfers and collections are numbered in order across the whole service. So a party can tell from its own ids how many others were made in between, though not by whom or of what.
+- **What may a giver keep once it has left?** It still has its transfer's two lists, as they stood at the acceptance: the items' ids, titles and outcomes, and how each use stood. It learns nothing later, unless it uses an id as any party may, by asking for a use or making a claim.
 
 ## Rules that must always hold
 1. Every item always has at least one custodian.
@@ -42,7 +44,7 @@ The spec is a brief, so these are decisions that the owner may want to change.
 - A new custodian begins by naming the communities that the giver named, and so names itself. To give the record away later, it has to stop naming itself.
 - The recipient inherits the giver's terms, and has to be asked about each purpose that the giver didn't allow without asking. It can lift both by setting the collection's restrictions.
 - A use that the giver allowed is marked `granted_before`, and goes on while the recipient's conditions allow its purpose, whatever `ask_first` has. One that the giver had refused or not answered is marked `not_granted_before`, and awaits the recipient's decision.
-- The recipient of a withdrawn offer no longer sees its items.
+- The recipient of a withdrawn offer no longer sees its items. One that declined an offer still sees their titles.
 
 **Claims**
 - A claim holds a record back if its claimant is neither named by the giver nor a custodian. A sole claim also does so if any other community claims the record or is named by the giver.

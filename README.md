@@ -74,14 +74,37 @@ Each takes a bearer token. A list returns `items`, and a `next` to pass as `?aft
 
 ## What's proved, and what's only tested
 
-**Proved,** of the rules that the routes ask:
-- A use is allowed exactly when every custodian consents. A custodian's refusal always stands, and nobody else's approval counts as its own. The route that gives a user an item's content first finds that a use of that item is allowed.
-- A use that's allowed after a transfer was allowed before it, and the same goes for a newcomer's request. When a new custodian comes, an allowed use goes on, waits or stops according to that custodian's conditions.
-- A transfer adds only its recipient, and removes at most its giver.
-- A record doesn't move while a sole claim has a rival claim, or to anyone but a sole claimant. The giver doesn't leave until every other claimant holds the record. No new custodian joins unless all the present ones name it.
+A proof knows which rows a statement was given and what was done with those that it returned. It can't see what the statement does in Postgres, so each of these stops there.
 
-Loading the rows for those rules, and saving their answers, is only tested.
+**Proved, of uses:**
+- A use is allowed exactly when every custodian consents. A custodian's refusal always stands, and nobody else's approval counts as its own.
+- The route that gives a user an item's content first finds an allowed use that is the caller's own, and is of that item. The use is judged by the custodians that were loaded for the item's collection, and the decisions that were loaded for that use. The content comes with all of those custodians' terms.
+
+**Proved, of what a transfer does to custodians and uses:**
+- A use that's allowed after a transfer was allowed before it. So was a newcomer's request, and so was asking again after a withdrawal, given that this keeps just the objections.
+- When a new custodian comes, an allowed use goes on, waits or stops according to that custodian's conditions.
+- A transfer adds only its recipient, and removes at most its giver.
+- No term is lost. The giver's are in the restrictions that are saved for the recipient.
+
+**Proved, of where a record goes:**
+- It's neither handed over nor shared while a claimant is neither named by the giver nor a custodian.
+- With a sole claim, it only goes to that claimant, and only if no other community claims it or is named by the giver.
+- The giver doesn't leave until every other claimant holds the record. No new custodian joins unless all the present ones name it.
+- If they all do, the record is as it was offered and no claim stands in the way, it does move.
+
+**Proved, of an acceptance:**
+- Only the recipient of an open offer moves anything. Each item that's placed to move is moved with its part of its collection, and no other item is.
+- The custodians that are inserted for each part are exactly those that the rules above give. So are the decisions, for every use that was loaded for that part's items.
+
+Finding an offer's records, their claims and whether they've changed, and giving a transcript its record's outcome, are only tested.
+
+**Checked at every acceptance,** by reading the rows back before the commit: the recipient holds each item that moved, and the giver has left just those that were handed over. Each live use of them is in the transfer's report, and none still has the decision of a giver that has left.
 
 **Checked by the database at every commit:** every collection, and so every item, has a custodian. Each custodian of an item either added it or accepted a transfer of it. A transcript or description has the same custodians as its record.
 
-**Only tested:** who sees what, the lists of what awaits a custodian, how collections are divided, that terms survive a transfer, and that asking again doesn't shake off a refusal. The tests include random histories, races, crashes during an acceptance, and a transfer of 10,000 items through the built program. Accepting 300,000 items, run by hand, took about a minute.
+**Only tested:**
+- **Who sees what.** One test tries every route as a stranger. Three play a scene twice, with different secrets, and compare every reply to a user, a claimant, a named community, the recipient of a withdrawn offer and a giver that has left. They allow for two things that NOTES.md asks about: ids that count up, and what a past giver keeps or can learn by asking for a use. They don't compare how long a reply takes.
+- **What awaits a custodian.** The list of uses is compared with the rule of consent in each of its cases.
+- **How collections are divided,** which part keeps the id, and that asking again doesn't shake off a refusal.
+
+The tests include random histories, with restrictions, terms, and offers that overlap or go stale. There are also races, crashes during an acceptance, and a transfer of 10,000 items through the built program. Accepting 300,000 items, run by hand, took about two minutes.
