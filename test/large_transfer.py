@@ -1,51 +1,11 @@
 #!/usr/bin/env python3
 """Returns a large mixed collection to two communities, through the built program."""
-import json
 import os
 import subprocess
-import time
-import urllib.error
-import urllib.request
+
+from service import call, enrol, ok, running
 
 RECORDS = int(os.environ.get("RECORDS", 5_000))  # Each has a transcript and a permission.
-ADMIN = "the governance group's token"
-
-
-def call(token, method, path, body=None):
-    request = urllib.request.Request(
-        os.environ["URL"] + path,
-        method=method,
-        data=None if body is None else json.dumps(body).encode(),
-        headers={"authorization": f"Bearer {token}", "content-type": "application/json"},
-    )
-    began = time.monotonic()
-    try:
-        with urllib.request.urlopen(request, timeout=300) as reply:
-            status, text = reply.status, reply.read()
-    except urllib.error.HTTPError as refusal:
-        status, text = refusal.code, refusal.read()
-    print(f"{time.monotonic() - began:6.2f}s {status} {method} {path}", flush=True)
-    return status, json.loads(text) if text else None
-
-
-def ok(*request):
-    status, body = call(*request)
-    assert status < 300, (status, body)
-    return body
-
-
-def enrol(name, kind):
-    party = ok(ADMIN, "POST", "/parties", {"name": name, "kind": kind})["id"]
-    return party, ok(ADMIN, "POST", f"/parties/{party}/token")["token"]
-
-
-def wait_until_healthy():
-    for _ in range(600):
-        try:
-            return urllib.request.urlopen(os.environ["URL"] + "/healthz").close()
-        except OSError:
-            time.sleep(0.1)
-    raise SystemExit("the server didn't start")
 
 
 def run():
@@ -99,10 +59,5 @@ def run():
     assert ok(iwi, "GET", f"/items/{added}")["content"] == long_item["content"]
 
 
-server = subprocess.Popen([os.environ["PROGRAM"]], env={**os.environ, "ADMIN_TOKEN": ADMIN})
-try:
-    wait_until_healthy()
+with running():
     run()
-finally:
-    server.terminate()
-    server.wait()
