@@ -3,6 +3,7 @@
 
 This is a script because a scene can't keep a transaction open while it makes a call.
 """
+import functools
 import itertools
 import os
 import subprocess
@@ -60,9 +61,13 @@ def overlap(first, second, meanwhile=lambda: None):
 
 
 class World:
-    """An archive has offered the iwi a recording, which Tom is using."""
+    """An archive has offered the iwi a recording, which Tom is using.
 
-    def __init__(self):
+    The recording is handed over with its whole collection, unless that's mixed. Then the collection
+    is divided, and the recording is shared until the hapū accepts too.
+    """
+
+    def __init__(self, is_mixed=False):
         number = next(world_numbers)
         self.archive_id, self.archive = enrol(f"Archive {number}", "institution")
         self.iwi_id, self.iwi = enrol(f"Iwi {number}", "community")
@@ -71,11 +76,44 @@ class World:
         for each in (self.archive, self.iwi):
             ok(each, "PUT", "/conditions", conditions(allowed=["research", "teaching"]))
 
-        self.tapes = ok(self.archive, "POST", "/collections", {"title": "Tapes"})["id"]
+        self.tapes, self.papers, self.spare = (
+            ok(self.archive, "POST", "/collections", {"title": title})["id"]
+            for title in ("Tapes", "Papers", "Spare"))
         self.hui = ok(*self.add(self.tapes, "recording", "Hui"))["id"]
+        self.words = ok(*self.add(self.papers, "transcript", "Words", self.hui))["id"]
         self.study = ok(*self.ask("research"))["id"]
-        ok(*self.name(self.iwi_id))
+        self.reading = ok(*self.ask("research", self.words))["id"]
+        self.own_claim = ok(*self.claim(self.iwi, is_sole=False))["id"]
+
+        ok(*self.name(self.iwi_id, self.hapu_id))
+        self.to_hapu = ok(*self.offer(self.hapu_id))["id"]
+        ok(*self.add(self.tapes, "recording", "Birds") if is_mixed else self.name(self.iwi_id))
         self.to_iwi = ok(*self.offer(self.iwi_id))["id"]
+
+    def rows(self):
+        """Returns what's saved about this world, with names in place of ids."""
+        return sorted(sql(f"""
+            with p as (select *, split_part(name, ' ', 1) as who from party
+                where id between {self.archive_id} and {self.tom_id}),
+              c as (select collection.*, title || (divided_from is null) as which from collection),
+              i as (select * from item where added_by = {self.archive_id}),
+              u as (select item_use.*, (i.title, purpose, state) as which
+                from item_use join i on i.id = item_id),
+              t as (select transfer.*, (who, state) as which from transfer join p on p.id = recipient_id)
+            select ('party', who, allowed, refused, terms)::text from p
+            union all select ('custody', which, who, ask_first, extra_terms)::text
+              from custody join c on c.id = collection_id join p on p.id = party_id
+            union all select ('item', i.title, which)::text from i join c on c.id = collection_id
+            union all select ('concern', p.who, named.who)::text
+              from concern join p on p.id = named_by join p named on named.id = community_id
+            union all select ('claim', who, is_sole)::text from claim join p on p.id = community_id
+            union all select ('use', which)::text from u
+            union all select ('decision', which, who, decision)::text
+              from decision join u on u.id = use_id join p on p.id = party_id
+            union all select ('offered', which, i.title, outcome)::text
+              from offered_item join t on t.id = transfer_id join i on i.id = item_id
+            union all select ('reported', t.which, u.which, was_allowed, consent)::text
+              from transferred_use join t on t.id = transfer_id join u on u.id = use_id"""))
 
     # Each of these returns a request, to pass to `call`.
 
@@ -83,8 +121,15 @@ class World:
         item = {"kind": kind, "title": title, "content": "", "source_id": source}
         return self.archive, "POST", f"/collections/{collection}/items", item
 
-    def ask(self, purpose):
-        return self.tom, "POST", f"/items/{self.hui}/uses", {"purpose": purpose, "note": ""}
+    def ask(self, purpose, item=None):
+        return self.tom, "POST", f"/items/{item or self.hui}/uses", {"purpose": purpose, "note": ""}
+
+    def refuse(self, use):
+        return self.archive, "PUT", f"/uses/{use}/decision", {"decision": "refused"}
+
+    def restrict(self, collection):
+        restrictions = {"ask_first": ["teaching"], "extra_terms": ["No copies."]}
+        return self.archive, "PUT", f"/collections/{collection}/restrictions", restrictions
 
     def name(self, *ids):
         return self.archive, "PUT", f"/items/{self.hui}/concerns", {"community_ids": ids}
@@ -103,6 +148,65 @@ class World:
 
 def conditions(allowed=(), refused=(), terms=()):
     return {"allowed": allowed, "refused": refused, "terms": terms}
+
+
+# Every kind of write to what an acceptance reads or changes. Add a new route's here.
+WRITES = {
+    "accept": World.accept,
+    "accept the other offer": lambda w: (w.hapu, "POST", f"/transfers/{w.to_hapu}/accept"),
+    "decline": lambda w: (w.iwi, "POST", f"/transfers/{w.to_iwi}/decline"),
+    "withdraw the offer": lambda w: (w.archive, "POST", f"/transfers/{w.to_iwi}/withdraw"),
+    "offer again": lambda w: w.offer(w.iwi_id),
+    "giver's conditions": lambda w: (w.archive, "PUT", "/conditions", conditions(refused=["research"])),
+    "recipient's conditions": lambda w: (w.iwi, "PUT", "/conditions", conditions(terms=["Ask."])),
+    "restrict": lambda w: w.restrict(w.tapes),
+    "restrict the transcript": lambda w: w.restrict(w.papers),
+    "add a record": lambda w: w.add(w.tapes, "recording", "Haka"),
+    "add a transcript": lambda w: w.add(w.spare, "transcript", "Minutes", w.hui),
+    "name": lambda w: w.name(w.hapu_id),
+    "claim": lambda w: w.claim(w.hapu, is_sole=True),
+    "withdraw a claim": lambda w: (w.iwi, "DELETE", f"/claims/{w.own_claim}"),
+    "ask": lambda w: w.ask("teaching"),
+    "ask again": lambda w: w.ask("research"),
+    "enter a permission": lambda w: (w.archive, "POST", f"/items/{w.words}/permissions",
+                                     {"user_id": w.tom_id, "purpose": "cultural", "note": ""}),
+    "refuse": lambda w: w.refuse(w.study),
+    "refuse the transcript": lambda w: w.refuse(w.reading),
+    "withdraw a use": lambda w: (w.tom, "DELETE", f"/uses/{w.study}"),
+}
+
+
+def without_ids(reply):
+    status, body = reply
+    return status, {key: value for key, value in (body or {}).items() if key not in ("id", "collection_ids")}
+
+
+@functools.cache
+def one_at_a_time(first, second, is_mixed):
+    world = World(is_mixed)
+    return [without_ids(call(*WRITES[each](world))) for each in (first, second)], world.rows()
+
+
+def overlapping_writes_end_as_they_would_one_at_a_time(first, second, is_mixed):
+    world = World(is_mixed)
+    is_second_answered = lambda: sql("select count(*) from pg_locks where not granted") == ["1"]
+    *replies, is_overtaken = overlap(WRITES[first](world), WRITES[second](world), is_second_answered)
+    replies, rows = [without_ids(each) for each in replies], world.rows()
+
+    # What's answered while an acceptance is still running has to count as coming before it.
+    may_be_in_order = not (first == "accept" and is_overtaken)
+    assert (
+        (may_be_in_order and (replies, rows) == one_at_a_time(first, second, is_mixed))
+        or (replies[::-1], rows) == one_at_a_time(second, first, is_mixed)
+    ), (first, second, is_mixed, replies)
+
+
+def a_strangers_write_neither_waits_for_an_acceptance_nor_makes_it_start_again(write):
+    waiting = lambda: sql("""select backend_xid from pg_stat_activity
+        where pid in (select pid from pg_locks where not granted)""")
+    accepted, _, transactions = overlap(World().accept(), WRITES[write](World()), waiting)
+    assert accepted[0] == 200 and len(transactions) == 1, write
+    assert sql(f"select txid_status({transactions[0]})") == ["committed"], write
 
 
 def an_acceptance_doesnt_reopen_a_use_that_was_closed_while_it_ran():
@@ -126,3 +230,13 @@ with running():
     add_gate()
     an_acceptance_doesnt_reopen_a_use_that_was_closed_while_it_ran()
     an_acceptance_doesnt_pass_a_claim_that_was_recorded_while_it_ran()
+
+    # Each write meets an acceptance from both sides, and meets itself. So do those to one use.
+    pairs = [pair for each in WRITES for pair in (("accept", each), (each, "accept"), (each, each))]
+    pairs += itertools.permutations(["ask again", "refuse", "withdraw a use"], 2)
+    for first, second in dict.fromkeys(pairs):
+        for is_mixed in (False, True) if "accept" in (first, second) else (True,):
+            overlapping_writes_end_as_they_would_one_at_a_time(first, second, is_mixed)
+
+    for write in WRITES:
+        a_strangers_write_neither_waits_for_an_acceptance_nor_makes_it_start_again(write)
