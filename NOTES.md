@@ -38,6 +38,7 @@ The spec is a brief, so these are decisions that the owner may want to change.
 **Transfers**
 - Only a community can receive a transfer. It has the records that named the community when the offer was made.
 - A record is held back if the giver has since changed whom it names, or added a transcript or description. The rest still moves, and what's held back needs a new offer. If nothing can move, the acceptance is refused and the offer stays open.
+- While an acceptance runs, a write to its records, their collections, or either party's conditions or token waits, and then counts as coming after it. So a giver's late refusal doesn't reach what has left. After five seconds the write gets 503, and can be sent again.
 - A collection that moves whole keeps its id. Otherwise the part that stays keeps it, and each part that moves becomes a new collection with the same title, and has `divided_from`.
 - If all of a collection's items move, some handed over and some shared, the shared part keeps the id and gets no `divided_from`. A transfer never leaves an empty collection behind.
 - The giver stays a custodian while it names itself, or a community that doesn't hold the record yet. Once it leaves, it no longer sees the item or its uses.

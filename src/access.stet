@@ -66,6 +66,40 @@ fn Party.check_can_hold(self) {
   }
 }
 
+pub fn Party.check_can_claim(self) {
+  if @kind is not :community { fail error.forbidden("Only a community can do that.") }
+}
+
+// ## Locks
+// A write locks the record or the collection that it's about, and only then reads what it checks.
+// The rows that it may change are only given out with that lock. So it ends before an acceptance of
+// the same items begins, or begins after that has ended. Locks are taken in this order: a transfer,
+// parties, records, collections.
+
+// A record's lock covers its transcripts and descriptions, and their concerns, claims and uses.
+pub check LockedRecord { pub readonly id: ItemId }
+
+// A collection's lock covers its custodians, their restrictions, and which items are in it.
+pub check LockedCollection { pub readonly id: Int }
+
+// Locks the record that this item is, or belongs to.
+pub fn lock_record(edit tx: Tx, item_id: ItemId) -> LockedRecord {
+  record_id = error.found(tx.find<Place>(places(), item_id)).record_id
+  LockedRecord { id: row.required(tx.find_for_update<Place>(Items.rows(), record_id)).id }
+}
+
+// The caller may have given the collection away during the wait, so look for it again afterward.
+pub fn lock_collection(me: Party, edit tx: Tx, id: Int) -> LockedCollection {
+  LockedCollection {
+    id: error.found(tx.one<Int>("""
+      select id from {Collections.rows()}
+      where id = {id}
+        and id in (select custody.collection_id from {Custody.rows()} where custody.party_id = {me.id})
+      for no key update
+      """)),
+  }
+}
+
 // ## Parties
 
 pub type Parties {}
@@ -109,8 +143,15 @@ Custody is tables.Shared {
 }
 
 // The caller's own place in each collection that it holds.
-pub fn own_custody(me: Party) -> sql.Writable<Custody, sql.Everyone> {
-  Custody.rows().restrict_to("party_id = {me.id}")
+pub fn own_custody(me: Party) -> sql.Rows<Custody> {
+  Custody.rows().where("party_id = {me.id}").read_only()
+}
+
+pub fn custody_to_change(
+  me: Party,
+  collection: LockedCollection,
+) -> sql.Writable<Custody, sql.Everyone> {
+  Custody.rows().restrict_to("party_id = {me.id} and collection_id = {collection.id}")
 }
 
 pub fn held_collections(me: Party) -> sql.Rows<Collections> {
@@ -156,8 +197,17 @@ pub Items is row_ids.Table {
 
 pub type ItemId = Id<Items>
 
-pub fn held_items(me: Party) -> sql.Writable<Items, sql.Everyone> {
-  Items.rows().restrict_to("collection_id in (select custody.collection_id from {own_custody(me)})")
+pub fn held_items(me: Party) -> sql.Rows<Items> {
+  Items.rows()
+    .where("collection_id in (select custody.collection_id from {own_custody(me)})")
+    .read_only()
+}
+
+pub fn items_to_add(me: Party, collection: LockedCollection) -> sql.Writable<Items, sql.Everyone> {
+  Items.rows().restrict_to("""
+    collection_id = {collection.id}
+      and collection_id in (select custody.collection_id from {own_custody(me)})
+    """)
 }
 
 pub data Place is Row { id: ItemId, collection_id: Int, record_id: ItemId }
@@ -180,16 +230,22 @@ Uses is tables.Shared {
 pub type UseDecisions {}
 UseDecisions is tables.Shared { name = "decision" }
 
-pub fn own_uses(me: Party) -> sql.Writable<Uses, sql.Everyone> {
+pub fn visible_uses(me: Party) -> sql.Rows<Uses> { all_visible_uses(me).read_only() }
+
+pub fn uses_to_change(me: Party, _: LockedRecord) -> sql.Writable<Uses, sql.Everyone> {
+  all_visible_uses(me)
+}
+
+pub fn own_uses(me: Party, _: LockedRecord) -> sql.Writable<Uses, sql.Everyone> {
   Uses.rows().restrict_to("user_id = {me.id}")
 }
 
-pub fn visible_uses(me: Party) -> sql.Writable<Uses, sql.Everyone> {
+fn all_visible_uses(me: Party) -> sql.Writable<Uses, sql.Everyone> {
   Uses.rows().where_any(["user_id = {me.id}", "item_id in (select item.id from {held_items(me)})"])
 }
 
 // Asking again starts with no approvals, but it mustn't be a way to shake off a refusal.
-pub fn carry_objections(edit tx: Tx, from_use: Int, to_use: Int) {
+pub fn carry_objections(edit tx: Tx, _: LockedRecord, from_use: Int, to_use: Int) {
   objections = tx.all<Decided>("""
     select {to_use} as use_id, party_id, decision from {UseDecisions.rows()}
     where use_id = {from_use} and decision in ('refused', 'not_granted_before')
@@ -197,7 +253,7 @@ pub fn carry_objections(edit tx: Tx, from_use: Int, to_use: Int) {
   _ = tx.insert_all(UseDecisions.rows(), objections)
 }
 
-pub fn own_decisions(me: Party) -> sql.Writable<UseDecisions, sql.Everyone> {
+pub fn own_decisions(me: Party, _: LockedRecord) -> sql.Writable<UseDecisions, sql.Everyone> {
   UseDecisions.rows().restrict_to("party_id = {me.id}")
 }
 
@@ -213,8 +269,10 @@ pub fn decisions() -> sql.Rows<Decided> {
 pub data Concern is Row { record_id: ItemId, named_by: Int, community_id: Int }
 Concern is tables.Shared { name = "concern" }
 
-pub fn own_concerns(me: Party) -> sql.Writable<Concern, sql.Everyone> {
-  Concern.rows().restrict_to("named_by = {me.id}")
+pub fn own_concerns(me: Party) -> sql.Rows<Concern> { concerns().where("named_by = {me.id}") }
+
+pub fn concerns_to_change(me: Party, record: LockedRecord) -> sql.Writable<Concern, sql.Everyone> {
+  Concern.rows().restrict_to("named_by = {me.id} and record_id = {record.id}")
 }
 
 // Only show these for a record that the caller has reached in another way.
@@ -294,9 +352,9 @@ Claims is tables.Shared {
 }
 
 // This is the only way to write to a claim, so nobody but its claimant can remove one.
-pub fn own_claims(me: Party) -> sql.Writable<Claims, sql.Everyone> {
-  if me.kind is not :community { fail error.forbidden("Only a community can do that.") }
-  Claims.rows().restrict_to("community_id = {me.id}")
+pub fn own_claims(me: Party, record: LockedRecord) -> sql.Writable<Claims, sql.Everyone> {
+  me.check_can_claim()
+  Claims.rows().restrict_to("community_id = {me.id} and record_id = {record.id}")
 }
 
 // Those who would have to settle a record's claims see them: its claimants, its custodians, and the
@@ -314,6 +372,7 @@ pub fn visible_claims(me: Party) -> sql.Rows<Claims> {
 // ## Accepting a transfer
 
 pub data EveryRow {
+  parties: sql.Writable<Parties, sql.Everyone>,
   collections: sql.Writable<Collections, sql.Everyone>,
   custody: sql.Writable<Custody, sql.Everyone>,
   items: sql.Writable<Items, sql.Everyone>,
@@ -329,6 +388,7 @@ pub data EveryRow {
 // only handover.stet call this.
 pub fn for_handover() -> EveryRow {
   EveryRow {
+    parties: Parties.rows(),
     collections: Collections.rows(),
     custody: Custody.rows(),
     items: Items.rows(),

@@ -23,14 +23,13 @@ data NewClaim is Json { is_sole: Bool, statement: Note }
 data Made is Json, Row { id: Int }
 
 fn make_claim(me: Party, edit tx: Tx, id: ItemId, new: NewClaim) -> Created<Made> {
-  mine = access.own_claims(me)
-  if error.found(tx.find<access.Place>(access.places(), id)).record_id != id {
-    fail items.not_a_record()
-  }
+  me.check_can_claim()
+  record = access.lock_record(edit tx, id)
+  if record.id != id { fail items.not_a_record() }
 
   Created(
     tx.execute_one<Made>("""
-      insert into {mine} (record_id, community_id, is_sole, statement)
+      insert into {access.own_claims(me, record)} (record_id, community_id, is_sole, statement)
       values ({id}, {me.id}, {new.is_sole}, {new.statement})
       on conflict do nothing returning id
       """)
@@ -74,5 +73,8 @@ fn list_claims(
 }
 
 fn withdraw(me: Party, edit tx: Tx, id: Int) {
-  tx.must_change("delete from {access.own_claims(me)} where id = {id}")
+  me.check_can_claim()
+  made = error.found(tx.find<ClaimView>(access.visible_claims(me), id))
+  record = access.lock_record(edit tx, made.record_id)
+  tx.must_change("delete from {access.own_claims(me, record)} where id = {id}")
 }

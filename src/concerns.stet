@@ -20,6 +20,7 @@ pub fn add_routes(edit router: http.Router<Text>) {
 data Named is Json { community_ids: List<Int> }
 
 fn name_communities(me: Party, edit tx: Tx, id: ItemId, new: Named) {
+  record = access.lock_record(edit tx, id)
   _ = items.find_record(me, edit tx, id)
   communities = tx.all<Int>("""
     select id from {access.directory()} profile
@@ -27,8 +28,8 @@ fn name_communities(me: Party, edit tx: Tx, id: ItemId, new: Named) {
     """)
   error.check(communities.size == Set.of(new.community_ids).size, "Only a community can be named.")
 
-  mine = access.own_concerns(me)
-  tx.execute("delete from {mine} where record_id = {id}")
+  mine = access.concerns_to_change(me, record)
+  tx.execute("delete from {mine}")
   _ = tx.insert_all(mine, communities.map(community_id => Concern {
     record_id: id,
     named_by: me.id,

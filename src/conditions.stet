@@ -39,10 +39,10 @@ pub fn of_party(edit tx: Tx, id: Int) -> Conditions {
 }
 
 fn set_restrictions(me: Party, edit tx: Tx, id: Int, new: Restrictions) {
+  collection = access.lock_collection(me, edit tx, id)
   tx.must_change("""
-    update {access.own_custody(me)}
+    update {access.custody_to_change(me, collection)}
     set ask_first = {without_repeats(new.ask_first)}::text[], extra_terms = {new.extra_terms}::text[]
-    where collection_id = {id}
     """)
 }
 

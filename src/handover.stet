@@ -57,13 +57,20 @@ fn accept(me: Party, edit tx: Tx, id: Int) -> Accepted {
 
   claim if succeeds { last is_carried_out returned true }
 
+  // What it goes by can't change before the commit.
+  claim before place_records(_, _, transfer, ids) {
+    lock_for_acceptance(_, transfer, ids) returned _
+  }
+
   transfer = transfers.close(me, edit tx, id, :accepted)
+  wait_out_locks(edit tx)
   record_ids = tx.all<ItemId>("""
     select distinct place.record_id
     from {access.offered_items(me)} join {access.places()} place on place.id = offered_item.item_id
     where offered_item.transfer_id = {id}
     """)
 
+  lock_for_acceptance(edit tx, transfer, record_ids)
   placed = place_records(me, edit tx, transfer, record_ids)
   if not placed.any(item => item.outcome.moves) {
     fail error.conflict(
@@ -95,6 +102,33 @@ fn accept(me: Party, edit tx: Tx, id: Int) -> Accepted {
       where transfer_id = {id} and consent = 'awaiting'
       """)),
   }
+}
+
+// ## Locking what it goes by
+
+// An offer or an acceptance is costly to send again, so it waits for as long as its route allows.
+pub fn wait_out_locks(edit tx: Tx) { tx.execute("set local lock_timeout = 0") }
+
+// The two parties' locks cover their conditions, and are shared with their other acceptances.
+// access.stet says what the others cover.
+fn lock_for_acceptance(edit tx: Tx, transfer: Transfer, record_ids: [ItemId]) {
+  every_row = access.for_handover()
+  _ = tx.all<Int>("""
+    select id from {every_row.parties}
+    where id in ({transfer.giver_id}, {transfer.recipient_id}) order by id for share
+    """)
+  _ = tx.all<ItemId>("""
+    select id from {every_row.items}
+    where id = any({record_ids}::uuid[]) order by id for no key update
+    """)
+
+  // With the records locked, their items stay in these collections.
+  _ = tx.all<Int>("""
+    select id from {every_row.collections}
+    where id in (select item.collection_id from {every_row.items}
+      where item.record_id = any({record_ids}::uuid[]))
+    order by id for no key update
+    """)
 }
 
 // ## Placing records

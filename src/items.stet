@@ -36,18 +36,20 @@ data NewItem is Json { kind: ItemKind, title: Title, content: Text, source_id: I
 data Added is Json, Row { id: ItemId }
 
 fn add_item(me: Party, edit tx: Tx, id: Int, new: NewItem) -> Created<Added> {
-  check_held_alone(me, edit tx, id)
   error.check(
     new.kind.has_source == (new.source_id is not none),
     "A transcript or a description needs a source_id, and nothing else may have one.",
   )
 
+  if new.source_id is some(source_id) { _ = access.lock_record(edit tx, source_id) }
+  collection = access.lock_collection(me, edit tx, id)
+  check_held_alone(me, edit tx, id)
   if new.source_id is some(source_id) {
     check_held_alone(me, edit tx, find_record(me, edit tx, source_id).collection_id)
   }
 
   Created(row.required(tx.execute_one<Added>("""
-    insert into {access.held_items(me)} (collection_id, kind, source_id, title, content, added_by)
+    insert into {access.items_to_add(me, collection)} (collection_id, kind, source_id, title, content, added_by)
     values ({id}, {new.kind}, {new.source_id}, {new.title}, {new.content}, {me.id})
     returning id
     """)))

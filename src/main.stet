@@ -54,9 +54,12 @@ pub fn main() {
   // Check the settings first, since a migration can't be undone.
   http_config.validate(host)
 
-  // Transactions behave as if they ran one at a time, across all copies of the server. So what a
-  // handler has checked is still true when it commits.
-  var opened = db.open_from_settings(db.all_serializable())
+  // An acceptance can take minutes, and if it were serializable, anyone's write could make it start
+  // again. So the locks in access.stet keep what a handler has checked true until it commits.
+  var opened = db.open_from_settings(db.all_read_committed())
+
+  // Writes that waited for the whole of an acceptance would use up the connections.
+  opened.lock_timeout = 5s
   opened.migrate<database.Migrations>()
 
   // Up to four cores serve requests. They share what's created above, and the database's

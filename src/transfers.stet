@@ -32,6 +32,8 @@ data Offered is Json { id: Int, item_count: Int }
 // The offer lists the collection's records for which the giver names that community, and their
 // transcripts and descriptions from whichever collections those are in.
 fn offer(me: Party, edit tx: Tx, id: Int, new: NewOffer) -> Created<Offered> {
+  _ = access.lock_collection(me, edit tx, id)
+  handover.wait_out_locks(edit tx)
   collection = collections.find(me, edit tx, id)
   recipient = tx.find<access.Profile>(access.directory(), new.recipient_id)
   error.check(
@@ -149,7 +151,7 @@ pub fn close(me: Party, edit tx: Tx, id: Int, state: State) -> Transfer {
     result.recipient_id == me.id and result.state is :open
   }
 
-  transfer = find(me, edit tx, id)
+  transfer = error.found(tx.find_for_update<Transfer>(access.own_transfers(me), id))
   if me.id != if state is :withdrawn { transfer.giver_id } else { transfer.recipient_id } {
     fail error.forbidden("That's for the other party to do.")
   }

@@ -8,7 +8,7 @@ import server/http { Created }
 import server/owned
 import server/row
 import server/verbs { Verbs }
-import ./access { Decided, ItemId, Party }
+import ./access { Decided, ItemId, LockedRecord, Party }
 import ./conditions
 import ./consent { Consent, Custodians, Decision, Decisions, Purpose }
 import ./items
@@ -31,8 +31,8 @@ data NewUse is Json { purpose: Purpose, note: Note }
 data Outcome is Json { id: Int, status: Status }
 
 fn request_use(me: Party, edit tx: Tx, id: ItemId, new: NewUse) -> Created<Outcome> {
-  _ = error.found(tx.find<access.Place>(access.places(), id))
-  Created(outcome(me, edit tx, add_use(me, edit tx, id, me.id, new)))
+  record = access.lock_record(edit tx, id)
+  Created(outcome(me, edit tx, add_use(me, edit tx, record, id, me.id, new)))
 }
 
 data NewPermission is Json { user_id: Int, purpose: Purpose, note: Note }
@@ -40,15 +40,24 @@ data NewPermission is Json { user_id: Int, purpose: Purpose, note: Note }
 // Enters a permission that a custodian gave outside the service. It's only that custodian's
 // approval.
 fn record_permission(me: Party, edit tx: Tx, id: ItemId, new: NewPermission) -> Created<Outcome> {
+  record = access.lock_record(edit tx, id)
   _ = items.find(me, edit tx, id)
   user = tx.find<access.Profile>(access.directory(), new.user_id)
   _ = error.check_field("user_id", user, "isn't a party")
-  use_id = add_use(me, edit tx, id, new.user_id, NewUse { purpose: new.purpose, note: new.note })
+  use_id =
+    add_use(me, edit tx, record, id, new.user_id, NewUse { purpose: new.purpose, note: new.note })
   Created(decide(me, edit tx, use_id, NewDecision { decision: :approved }))
 }
 
-fn add_use(me: Party, edit tx: Tx, item_id: ItemId, user_id: Int, new: NewUse) -> Int {
-  uses = access.visible_uses(me)
+fn add_use(
+  me: Party,
+  edit tx: Tx,
+  record: LockedRecord,
+  item_id: ItemId,
+  user_id: Int,
+  new: NewUse,
+) -> Int {
+  uses = access.uses_to_change(me, record)
   replaced = tx.execute_one<Int>("""
     update {uses} set state = 'replaced'
     where item_id = {item_id} and user_id = {user_id} and purpose = {new.purpose}
@@ -63,13 +72,20 @@ fn add_use(me: Party, edit tx: Tx, item_id: ItemId, user_id: Int, new: NewUse) -
     """)
     else fail error.conflict("That use has already been asked for.", code: "already_requested")
 
-  if replaced is some(earlier) { access.carry_objections(edit tx, earlier, id) }
+  if replaced is some(earlier) { access.carry_objections(edit tx, record, earlier, id) }
   id
 }
 
+fn lock_record_of_use(me: Party, edit tx: Tx, id: Int) -> LockedRecord {
+  item_id =
+    error.found(tx.one<ItemId>("select item_id from {access.visible_uses(me)} where id = {id}"))
+  access.lock_record(edit tx, item_id)
+}
+
 fn withdraw(me: Party, edit tx: Tx, id: Int) {
+  record = lock_record_of_use(me, edit tx, id)
   tx.must_change(
-    "update {access.own_uses(me)} set state = 'withdrawn' where id = {id} and state = 'live'"
+    "update {access.own_uses(me, record)} set state = 'withdrawn' where id = {id} and state = 'live'"
   )
 }
 
@@ -224,6 +240,7 @@ data NewDecision is Json { decision: Verdict }
 
 // A custodian may change its mind at any time, so this also revokes a permission.
 fn decide(me: Party, edit tx: Tx, id: Int, new: NewDecision) -> Outcome {
+  record = lock_record_of_use(me, edit tx, id)
   wanted = error.found(tx.find<Use>(seen_by(me), id))
   if wanted.item_title is none { fail error.forbidden("Only a custodian can decide.") }
   if not wanted.is_live {
@@ -240,7 +257,7 @@ fn decide(me: Party, edit tx: Tx, id: Int, new: NewDecision) -> Outcome {
   }
 
   tx.execute("""
-    insert into {access.own_decisions(me)} (use_id, party_id, decision)
+    insert into {access.own_decisions(me, record)} (use_id, party_id, decision)
     values ({id}, {me.id}, {decision})
     on conflict (use_id, party_id) do update set decision = excluded.decision
     """)

@@ -40,10 +40,15 @@ def add_gate():
                 deferrable initially deferred for each row execute function a_gate()""")
 
 
+def stuck_transactions():
+    return sql("""select backend_xid from pg_stat_activity
+        where datname = current_database() and cardinality(pg_blocking_pids(pid)) > 0""")
+
+
 def wait_until_answered_or_stuck(*sent):
     while True:
         unanswered = sum(not each.done() for each in sent)
-        if sql("select count(*) from pg_locks where not granted") == [str(unanswered)]:
+        if len(stuck_transactions()) == unanswered:
             return
         time.sleep(0.001)
 
@@ -189,7 +194,7 @@ def one_at_a_time(first, second, is_mixed):
 
 def overlapping_writes_end_as_they_would_one_at_a_time(first, second, is_mixed):
     world = World(is_mixed)
-    is_second_answered = lambda: sql("select count(*) from pg_locks where not granted") == ["1"]
+    is_second_answered = lambda: len(stuck_transactions()) == 1
     *replies, is_overtaken = overlap(WRITES[first](world), WRITES[second](world), is_second_answered)
     replies, rows = [without_ids(each) for each in replies], world.rows()
 
@@ -202,9 +207,7 @@ def overlapping_writes_end_as_they_would_one_at_a_time(first, second, is_mixed):
 
 
 def a_strangers_write_neither_waits_for_an_acceptance_nor_makes_it_start_again(write):
-    waiting = lambda: sql("""select backend_xid from pg_stat_activity
-        where pid in (select pid from pg_locks where not granted)""")
-    accepted, _, transactions = overlap(World().accept(), WRITES[write](World()), waiting)
+    accepted, _, transactions = overlap(World().accept(), WRITES[write](World()), stuck_transactions)
     assert accepted[0] == 200 and len(transactions) == 1, write
     assert sql(f"select txid_status({transactions[0]})") == ["committed"], write
 
@@ -223,13 +226,23 @@ def an_acceptance_doesnt_pass_a_claim_that_was_recorded_while_it_ran():
     awaiting = lambda: ok(world.archive, "GET", "/claims?awaiting=true")["items"]
     accepted, claimed, claims = overlap(world.accept(), world.claim(world.hapu, True), awaiting)
     assert claimed[0] == 201
-    assert accepted[0] == (409 if claims else 200), "a contested record moved"
+    was_recorded = any(each["community_id"] == world.hapu_id for each in claims)
+    assert accepted[0] == (409 if was_recorded else 200), "a contested record moved"
+
+
+def a_write_gives_up_on_a_long_acceptance_and_another_acceptance_doesnt():
+    world = World(is_mixed=True)
+    refuse = lambda: call(*world.refuse(world.study))
+    first, second, refused = overlap(world.accept(), WRITES["accept the other offer"](world), refuse)
+    assert (first[0], second[0], refused[0]) == (200, 200, 503)
+    assert world.rows() == one_at_a_time("accept", "accept the other offer", True)[1]
 
 
 with running():
     add_gate()
     an_acceptance_doesnt_reopen_a_use_that_was_closed_while_it_ran()
     an_acceptance_doesnt_pass_a_claim_that_was_recorded_while_it_ran()
+    a_write_gives_up_on_a_long_acceptance_and_another_acceptance_doesnt()
 
     # Each write meets an acceptance from both sides, and meets itself. So do those to one use.
     pairs = [pair for each in WRITES for pair in (("accept", each), (each, "accept"), (each, each))]
