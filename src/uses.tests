@@ -175,3 +175,22 @@ test "the uses that await a custodian are those that its consent awaits, in ever
     expect json.decode<List<Listed>>(iwi.get("/uses?awaiting=true").json_at("items")) == due
   })
 }
+
+test "another party's terms can't break a custodian's list of uses" {
+  with_server(() => {
+    (archive, tom, waiata) = set_up()
+    museum = enrol("Museum", "institution")
+    permission = json.object().put("user_id", archive.id).put("purpose", "research").put("note", "")
+    for _ in 0..99 {
+      photo = museum.add_recording(museum.start_collection("Photos"), "Harbour")
+      expect museum.post("/items/{photo}/permissions", permission.finish()).status() == 201
+    }
+
+    // These are as many as fit in one request.
+    museum.set_conditions([], terms: List.filled(21_000, ""))
+    study = tom.ask(waiata, "research")
+
+    listed = archive.get("/uses")
+    expect listed.status() == 200 and listed.int_at("items.99.id") == study
+  })
+}
