@@ -1,6 +1,6 @@
 import keys
 import server/scenarios
-import ./scene { enrol, test_keys, with_server }
+import ./scene { enrol, execute, test_keys, with_server }
 
 with scenarios
 with Keys, keys.KeyChecks = test_keys()
@@ -27,5 +27,44 @@ test "only a collection's custodian restricts it" {
     expect hapu.put(path, `{"ask_first":[],"extra_terms":[]}`).status() == 404
     expect hapu.get(path).status() == 404
     expect iwi.get(path).body == body
+  })
+}
+
+// A party chooses how many terms it has, so a request that loads them costs what that party likes.
+// Here they can't be loaded at all, which must only matter to a route that shows or inherits them.
+test "no reply that leaves terms out depends on them" {
+  with_server(() => {
+    (archive, iwi) = (enrol("Archive", "institution"), enrol("Iwi", "community"))
+    (tom, tapes) = (enrol("Tom", "user"), archive.start_collection("Tapes"))
+    hui = archive.add_recording(tapes, "Hui")
+    archive.name(hui, [iwi.id])
+    (study, transfer) = (tom.ask(hui, "research"), archive.offer(tapes, iwi))
+    _ = iwi.try_claim(hui)
+
+    paths: List<Text> = [
+      "/parties",
+      "/collections",
+      "/collections/{tapes}",
+      "/items",
+      "/items/{hui}",
+      "/items/{hui}/concerns",
+      "/records-about-us",
+      "/claims?awaiting=true",
+      "/transfers",
+      "/transfers/{transfer}",
+      "/transfers/{transfer}/items",
+      "/transfers/{transfer}/uses",
+      "/uses",
+      "/uses?awaiting=true",
+      "/uses/{study}",
+    ]
+    before = [archive, iwi, tom].map(party => paths.map(path => party.get(path).body))
+
+    execute("update party set terms = array[null]")
+    execute("update custody set extra_terms = array[null]")
+    expect archive.get("/collections/{tapes}/restrictions").status() == 500
+    expect [archive, iwi, tom].map(party => paths.map(path => party.get(path).body)) == before
+    expect tom.try_ask(hui, "teaching").text_at("status") == "awaiting"
+    expect archive.decide(study, "refused").text_at("status") == "refused"
   })
 }
