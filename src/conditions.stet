@@ -60,6 +60,17 @@ pub fn load_custodians(edit tx: Tx, collection_ids: [Int]) -> Map<Int, Custodian
     """))
 }
 
+// Terms play no part in consent, and a custodian can have any number of them. So use this unless
+// they're to be shown or inherited.
+pub fn load_custodians_without_terms(edit tx: Tx, collection_ids: [Int]) -> Map<Int, Custodians> {
+  by_collection(tx.all<Holding>("""
+    select collection_id, party_id, allowed, refused, ask_first,
+      array[]::text[] as terms, array[]::text[] as extra_terms
+    from {access.holdings()} holding
+    where collection_id = any({collection_ids}) order by party_id
+    """))
+}
+
 fn by_collection(holdings: [Holding]) -> Map<Int, Custodians> {
   // No custodian is left out, and each has its own conditions and its restrictions for that
   // collection.

@@ -151,7 +151,7 @@ pub fn place_records(
       on offered_item.item_id = place.id and offered_item.transfer_id = {transfer.id}
     where place.record_id = any({record_ids}::uuid[]) order by place.collection_id
     """)
-  custodians = conditions.load_custodians(
+  custodians = conditions.load_custodians_without_terms(
     edit tx,
     Set.of(members.map(each => each.place.collection_id)).keys(),
   )

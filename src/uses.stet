@@ -212,7 +212,8 @@ fn Use.view(self, custodians: Custodians, decisions: Decisions) -> UseView {
 }
 
 fn views(edit tx: Tx, found: [Use]) -> List<UseView> {
-  custodians = conditions.load_custodians(edit tx, found.map(each => each.collection_id))
+  custodians =
+    conditions.load_custodians_without_terms(edit tx, found.map(each => each.collection_id))
   decisions = load_decisions(edit tx, found.map(each => each.id))
   found.map(each => each.view(custodians[each.collection_id], decisions[each.id]))
 }
@@ -252,7 +253,9 @@ fn decide(me: Party, edit tx: Tx, id: Int, new: NewDecision) -> Outcome {
     :refused => :refused
   }
 
-  if decision is :approved and conditions.of_party(edit tx, me.id).refused.has(wanted.purpose) {
+  custodians = conditions.load_custodians_without_terms(edit tx, [wanted.collection_id])
+  own = custodians[wanted.collection_id][me.id].conditions
+  if decision is :approved and own.refused.has(wanted.purpose) {
     fail error.conflict("Your own conditions refuse that purpose.", code: "against_conditions")
   }
 
