@@ -76,6 +76,7 @@ pub fn Custodian.consent(self, purpose: Purpose, decision: Decision?) -> Consent
   }
 
   claim if decision is some(:approved) { result is not :awaiting }
+  claim if decision is some(:not_granted_before) { result is not :allowed }
 
   // A request that nobody has looked at gets through just where the custodian said that it may.
   claim if decision is none and result is not :refused {

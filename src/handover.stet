@@ -57,7 +57,7 @@ fn accept(me: Party, edit tx: Tx, id: Int) -> Accepted {
 
   claim if succeeds { last is_carried_out returned true }
 
-  // What it goes by can't change before the commit.
+  // It takes its locks before it reads how the records stand.
   claim before place_records(_, _, transfer, ids) {
     lock_for_acceptance(_, transfer, ids) returned _
   }

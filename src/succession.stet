@@ -66,6 +66,13 @@ pub fn Succession.custodians(self) -> Custodians {
   claim result[@recipient].conditions
     == if @before.get(@recipient) is some(own) { own.conditions } else { @recipient_conditions }
 
+  // The recipient is asked about whatever the giver was, even if its conditions later allow that.
+  claim every purpose: Purpose {
+    if not @before[@giver].allows_without_asking(purpose) {
+      result[@recipient].restrictions.ask_first.has(purpose)
+    }
+  }
+
   var after = copy @before
   if not @giver_stays { _ = after.swap_remove(@giver) }
   after.put(@recipient, inherit(@heir(), @before[@giver]))
@@ -85,6 +92,19 @@ fn Succession.inherited_decision(self, purpose: Purpose, decisions: Decisions) -
 
 // Returns the decisions that one use has afterward.
 pub fn Succession.decisions(self, purpose: Purpose, decisions: Decisions) -> Decisions {
+  // What the giver didn't allow stays closed until the recipient approves it, whatever the
+  // recipient's conditions come to be.
+  claim if @before[@giver].consent(purpose, decisions.get(@giver)) is not :allowed {
+    result.get(@recipient) is some(:refused | :not_granted_before)
+  }
+
+  // Nor is a refusal lost by anyone who stays.
+  claim every id, _ in @before {
+    if decisions.get(id) is some(:refused) and (id != @giver or @giver_stays) {
+      result.get(id) is some(:refused)
+    }
+  }
+
   var after = copy decisions
   if not @giver_stays { _ = after.swap_remove(@giver) }
   match @inherited_decision(purpose, decisions) {
