@@ -77,11 +77,12 @@ Each takes a bearer token. A list returns `items`, and a `next` to pass as `?aft
 A proof knows which rows a statement was given and what was done with those that it returned. It can't see what the statement does in Postgres, so each of these stops there.
 
 **Proved, of uses:**
-- A use is allowed exactly when every custodian consents. A custodian's refusal always stands, and nobody else's approval counts as its own.
+- A use is allowed exactly when every custodian consents. A custodian's refusal always stands. It only consents by its own approval, or to a purpose that its own conditions allow.
 - The route that gives a user an item's content first finds an allowed use that is the caller's own, and is of that item. The use is judged by the custodians that were loaded for the item's collection, and the decisions that were loaded for that use. The content comes with all of those custodians' terms.
 
 **Proved, of what a transfer does to custodians and uses:**
 - A use that's allowed after a transfer was allowed before it. So was a newcomer's request, and so was asking again after a withdrawal, given that this keeps just the objections.
+- What the giver didn't allow stays closed until the recipient decides, even if the recipient's conditions later allow the purpose.
 - When a new custodian comes, an allowed use goes on, waits or stops according to that custodian's conditions.
 - A transfer adds only its recipient, and removes at most its giver.
 - No term is lost. The giver's are in the restrictions that are saved for the recipient.
@@ -105,6 +106,7 @@ Finding an offer's records, their claims and whether they've changed, and giving
 **Only tested:**
 - **Who sees what.** One test tries every route as a stranger. Three play a scene twice, with different secrets, and compare every reply to a user, a claimant, a named community, the recipient of a withdrawn offer and a giver that has left. They allow for two things that NOTES.md asks about: ids that count up, and what a past giver keeps or can learn by asking for a use. They don't compare how long a reply takes.
 - **What awaits a custodian.** The list of uses is compared with the rule of consent in each of its cases.
+- **Writes that overlap.** The proofs go by the rows that an acceptance loaded, and locks keep those from changing before it commits. A script holds an acceptance at its commit and sends each kind of write. One that's answered meanwhile has to be honoured, and a stranger's mustn't make it start again.
 - **How collections are divided,** which part keeps the id, and that asking again doesn't shake off a refusal.
 
-The tests include random histories, with restrictions, terms, and offers that overlap or go stale. There are also races, crashes during an acceptance, and a transfer of 10,000 items through the built program. Accepting 300,000 items, run by hand, took about two minutes.
+The tests include random histories, with restrictions, terms, and offers that overlap or go stale. There are also races, crashes during an acceptance, and transfers of 10,000 and 30,000 items through the built program, the second while others are writing. Accepting 300,000 items, run by hand, took about a minute.
