@@ -168,6 +168,24 @@ test "a transfer opens nothing and drops no term, until the community says so" {
   })
 }
 
+test "a transfer passes on the refusal of a withdrawn use" {
+  with_server(() => {
+    (archive, iwi, _) = three_parties()
+    (tom, ana) = (enrol("Tom", "user"), enrol("Ana", "user"))
+    (tapes, hui) = one_record(archive, [iwi.id])
+    for each in [archive, iwi] { each.set_conditions(["research"]) }
+    study = tom.ask_and_withdraw(hui, "research")
+    expect archive.decide(study, "refused").status() == 200
+    expect iwi.accept(archive.offer(tapes, iwi)).int_at("handed_over") == 1
+
+    again = tom.get("/uses/{tom.ask(hui, "research")}")
+    expect again.text_at("status") == "awaiting"
+    expect again.text_at("custodians.0.decision") == "not_granted_before"
+    expect ana.status_of(ana.ask(hui, "research")) == "allowed"
+    expect archive.decide(study, "refused").status() == 404
+  })
+}
+
 test "a contested record stays until the communities agree" {
   with_server(() => {
     (archive, iwi, hapu) = three_parties()

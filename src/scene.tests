@@ -97,6 +97,14 @@ pub fn Actor.try_ask(self, item: Str, purpose: Str) -> Reply {
 
 pub fn Actor.ask(self, item: Str, purpose: Str) -> Int { @try_ask(item, purpose).int_at("id") }
 
+pub fn Actor.ask_and_withdraw(self, item: Str, purpose: Str) -> Int {
+  id = @ask(item, purpose)
+  expect @delete("/uses/{id}").status() == 204
+  id
+}
+
+pub fn Actor.status_of(self, use_id: Int) -> Text { @get("/uses/{use_id}").text_at("status") }
+
 pub fn Actor.decide(self, use_id: Int, decision: Str) -> Reply {
   @put("/uses/{use_id}/decision", json.object().put("decision", decision).finish())
 }

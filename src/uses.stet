@@ -239,12 +239,13 @@ fn show_use(me: Party, edit tx: Tx, id: Int) -> UseView {
 type Verdict = approved | refused
 data NewDecision is Json { decision: Verdict }
 
-// A custodian may change its mind at any time, so this also revokes a permission.
+// A custodian may change its mind at any time, so this also revokes a permission. It may refuse a
+// withdrawn use too, or a user who withdraws each time could never be refused.
 fn decide(me: Party, edit tx: Tx, id: Int, new: NewDecision) -> Outcome {
   record = lock_record_of_use(me, edit tx, id)
   wanted = error.found(tx.find<Use>(seen_by(me), id))
   if wanted.item_title is none { fail error.forbidden("Only a custodian can decide.") }
-  if not wanted.is_live {
+  if not wanted.is_live and new.decision is :approved {
     fail error.conflict("That use was withdrawn.", code: "withdrawn")
   }
 
@@ -259,12 +260,24 @@ fn decide(me: Party, edit tx: Tx, id: Int, new: NewDecision) -> Outcome {
     fail error.conflict("Your own conditions refuse that purpose.", code: "against_conditions")
   }
 
+  latest_id = find_latest(me, edit tx, record, wanted)
   tx.execute("""
     insert into {access.own_decisions(me, record)} (use_id, party_id, decision)
-    values ({id}, {me.id}, {decision})
+    values ({latest_id}, {me.id}, {decision})
     on conflict (use_id, party_id) do update set decision = excluded.decision
     """)
   outcome(me, edit tx, id)
+}
+
+// Returns the id of this user's latest use of the same item and purpose. Only that one's refusals
+// are carried to the next request, and it stays the latest for as long as the record is locked.
+fn find_latest(me: Party, edit tx: Tx, record: LockedRecord, named: Use) -> Int {
+  if named.is_live { return named.id }
+  row.required(tx.one<Int>("""
+    select id from {access.uses_to_change(me, record)}
+    where item_id = {named.item_id} and user_id = {named.user_id} and purpose = {named.purpose}
+      and state <> 'replaced'
+    """))
 }
 
 data Opened is Json { title: Text, content: Text, terms: List<Text> }

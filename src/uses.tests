@@ -101,6 +101,69 @@ test "asking again loses an approval, and keeps a refusal" {
   })
 }
 
+test "a user who asks, reads and withdraws can be refused, until the custodian approves" {
+  with_server(() => {
+    (iwi, tom) = (enrol("Iwi", "community"), enrol("Tom", "user"))
+    hui = iwi.add_recording(iwi.start_collection("Tapes"), "Hui")
+    iwi.set_conditions(["research"])
+    study = tom.ask(hui, "research")
+    expect tom.can_open(study) and tom.delete("/uses/{study}").status() == 204
+
+    approval = iwi.decide(study, "approved")
+    expect approval.status() == 409 and approval.text_at("code") == "withdrawn"
+    refusal = iwi.decide(study, "refused")
+    expect refusal.status() == 200
+    expect refusal.int_at("id") == study and refusal.text_at("status") == "withdrawn"
+
+    again = tom.ask(hui, "research")
+    expect tom.status_of(again) == "refused" and not tom.can_open(again)
+    expect iwi.decide(study, "approved").status() == 409 and not tom.can_open(again)
+    expect iwi.decide(again, "approved").text_at("status") == "allowed" and tom.can_open(again)
+  })
+}
+
+test "refusing an early request refuses that user's latest, and no other use" {
+  with_server(() => {
+    (iwi, hapu) = (enrol("Iwi", "community"), enrol("Hapū", "community"))
+    (tom, ana, tapes) = (enrol("Tom", "user"), enrol("Ana", "user"), iwi.start_collection("Tapes"))
+    hui = iwi.add_recording(tapes, "Hui")
+    words = iwi.add_transcript(tapes, "Words", hui)
+    iwi.set_conditions(["research", "teaching"])
+    first = tom.ask_and_withdraw(hui, "research")
+    _ = tom.ask_and_withdraw(hui, "research")
+    third = tom.ask(hui, "research")
+    others = [tom.ask(hui, "teaching"), ana.ask(hui, "research"), tom.ask(words, "research")]
+
+    expect tom.decide(first, "refused").status() == 403
+    expect hapu.decide(first, "refused").status() == 404
+    expect tom.status_of(third) == "allowed"
+
+    refusal = iwi.decide(first, "refused")
+    expect refusal.int_at("id") == first and refusal.text_at("status") == "withdrawn"
+    expect tom.status_of(third) == "refused" and not tom.can_open(third)
+    for id in others { expect iwi.status_of(id) == "allowed" }
+  })
+}
+
+test "refusing an early request overrides an approval of the latest, even once that's withdrawn" {
+  is_withdrawn = each(false, true)
+  with_server(() => {
+    (archive, tom, waiata) = set_up()
+    first = tom.ask_and_withdraw(waiata, "research")
+    var latest = tom.ask(waiata, "research")
+    _ = archive.decide(latest, "approved")
+    if is_withdrawn { _ = tom.delete("/uses/{latest}") }
+
+    expect archive.decide(first, "refused").status() == 200
+    if is_withdrawn {
+      _ = tom.ask_and_withdraw(waiata, "research")
+      latest = tom.ask(waiata, "research")
+    }
+
+    expect tom.status_of(latest) == "refused"
+  })
+}
+
 test "a custodian enters a permission that it gave earlier" {
   with_server(() => {
     (archive, tom, waiata) = set_up()

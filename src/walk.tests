@@ -455,6 +455,20 @@ fn World.decide(edit self) {
   }
 }
 
+// It counts against whichever use the user has, or next asks for, of that item and purpose.
+fn World.refuse_withdrawn(edit self) {
+  withdrawn = list_uses(@user).filter(each => each.status == "withdrawn")
+  if withdrawn.is_empty() { return }
+
+  chosen = withdrawn[@rng.below(withdrawn.size)]
+  item = @item_of(chosen)
+  holder = @any_custodian(item)
+  expect holder.decide(chosen.id, "approved").status() == 409
+  expect holder.decide(chosen.id, "refused").text_at("status") == "withdrawn"
+  @verdicts.put((holder.id, item, chosen.purpose), :refused)
+  if @rng.below(2) == 0 { @ask(item, chosen.purpose) }
+}
+
 fn World.claim_or_withdraw(edit self) {
   (record, community) = (@rng.below(record_count), @any_community())
   if @claims.size >= 4 {
@@ -488,6 +502,16 @@ fn World.check_open_uses(self) {
     }
 
     expect @user.terms(each.id) == @terms_of(@held[item]).keys().sorted()
+  }
+}
+
+// A refusal stands, whichever of the user's requests it named and however many have come since.
+fn World.check_refusals(self) {
+  for each in @live_uses() {
+    item = @item_of(each)
+    if @custodians(item).any(id => @verdicts.get((id, item, each.purpose)) is some(:refused)) {
+      expect each.status == "refused"
+    }
   }
 }
 
@@ -572,7 +596,7 @@ test "no history loses a custodian or term, widens access, settles a claim or sh
     while world.step < 80 or world.moves < 4 or world.overlaps == 0 or world.stale_offers == 0 {
       world.step += 1
       expect world.step <= 300
-      match world.rng.below(21) {
+      match world.rng.below(22) {
         0..=2 => world.ask_or_withdraw()
         3..=4 => world.change_conditions()
         5..=7 => world.decide()
@@ -580,10 +604,12 @@ test "no history loses a custodian or term, widens access, settles a claim or sh
         10..=11 => world.restrict()
         12 => world.rename_or_transcribe()
         13..=15 => world.make_offers()
+        16 => world.refuse_withdrawn()
         else => world.answer_offer()
       }
 
       world.check_open_uses()
+      world.check_refusals()
       world.check_awaiting()
       world.check_lists(world.holders[world.step % world.holders.size])
     }

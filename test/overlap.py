@@ -66,7 +66,7 @@ def overlap(first, second, meanwhile=lambda: None):
 
 
 class World:
-    """An archive has offered the iwi a recording, which Tom is using.
+    """An archive has offered the iwi a recording, which Tom is using, and has twice used to teach.
 
     The recording is handed over with its whole collection, unless that's mixed. Then the collection
     is divided, and the recording is shared until the hapū accepts too.
@@ -88,12 +88,18 @@ class World:
         self.words = ok(*self.add(self.papers, "transcript", "Words", self.hui))["id"]
         self.study = ok(*self.ask("research"))["id"]
         self.reading = ok(*self.ask("research", self.words))["id"]
+        self.first_lesson, self.last_lesson = self.ask_and_withdraw(), self.ask_and_withdraw()
         self.own_claim = ok(*self.claim(self.iwi, is_sole=False))["id"]
 
         ok(*self.name(self.iwi_id, self.hapu_id))
         self.to_hapu = ok(*self.offer(self.hapu_id))["id"]
         ok(*self.add(self.tapes, "recording", "Birds") if is_mixed else self.name(self.iwi_id))
         self.to_iwi = ok(*self.offer(self.iwi_id))["id"]
+
+    def ask_and_withdraw(self):
+        lesson = ok(*self.ask("teaching"))["id"]
+        ok(self.tom, "DELETE", f"/uses/{lesson}")
+        return lesson
 
     def rows(self):
         """Returns what's saved about this world, with names in place of ids."""
@@ -171,12 +177,15 @@ WRITES = {
     "name": lambda w: w.name(w.hapu_id),
     "claim": lambda w: w.claim(w.hapu, is_sole=True),
     "withdraw a claim": lambda w: (w.iwi, "DELETE", f"/claims/{w.own_claim}"),
-    "ask": lambda w: w.ask("teaching"),
+    "ask": lambda w: w.ask("teaching", w.words),
+    "ask after withdrawing": lambda w: w.ask("teaching"),
     "ask again": lambda w: w.ask("research"),
     "enter a permission": lambda w: (w.archive, "POST", f"/items/{w.words}/permissions",
                                      {"user_id": w.tom_id, "purpose": "cultural", "note": ""}),
     "refuse": lambda w: w.refuse(w.study),
     "refuse the transcript": lambda w: w.refuse(w.reading),
+    "refuse a withdrawn use": lambda w: w.refuse(w.last_lesson),
+    "refuse a replaced use": lambda w: w.refuse(w.first_lesson),
     "withdraw a use": lambda w: (w.tom, "DELETE", f"/uses/{w.study}"),
 }
 
@@ -230,6 +239,15 @@ def an_acceptance_doesnt_pass_a_claim_that_was_recorded_while_it_ran():
     assert accepted[0] == (409 if was_recorded else 200), "a contested record moved"
 
 
+def asking_again_doesnt_shake_off_a_refusal_that_it_overlaps(refusal, is_refusal_first):
+    world = World()
+    requests = WRITES[refusal](world), world.ask("teaching")
+    step = 1 if is_refusal_first else -1
+    refused, asked = overlap(*requests[::step])[:2][::step]
+    assert (refused[0], asked[0]) == (200, 201)
+    assert ok(world.tom, "GET", f"/uses/{asked[1]['id']}")["status"] == "refused"
+
+
 def a_write_gives_up_on_a_long_acceptance_and_another_acceptance_doesnt():
     world = World(is_mixed=True)
     refuse = lambda: call(*world.refuse(world.study))
@@ -243,10 +261,15 @@ with running():
     an_acceptance_doesnt_reopen_a_use_that_was_closed_while_it_ran()
     an_acceptance_doesnt_pass_a_claim_that_was_recorded_while_it_ran()
     a_write_gives_up_on_a_long_acceptance_and_another_acceptance_doesnt()
+    for refusal in ("refuse a withdrawn use", "refuse a replaced use"):
+        for is_refusal_first in (True, False):
+            asking_again_doesnt_shake_off_a_refusal_that_it_overlaps(refusal, is_refusal_first)
 
     # Each write meets an acceptance from both sides, and meets itself. So do those to one use.
     pairs = [pair for each in WRITES for pair in (("accept", each), (each, "accept"), (each, each))]
     pairs += itertools.permutations(["ask again", "refuse", "withdraw a use"], 2)
+    pairs += itertools.permutations(
+        ["ask after withdrawing", "refuse a withdrawn use", "refuse a replaced use"], 2)
     for first, second in dict.fromkeys(pairs):
         for is_mixed in (False, True) if "accept" in (first, second) else (True,):
             overlapping_writes_end_as_they_would_one_at_a_time(first, second, is_mixed)
