@@ -1,5 +1,6 @@
 // Each custodian enters its own conditions, and may add restrictions to them for one collection.
 import error
+import json { Json }
 import server/db { Tx }
 import server/http { SignedIn }
 import server/verbs { Verbs }
@@ -38,12 +39,24 @@ pub fn of_party(edit tx: Tx, id: Int) -> Conditions {
   error.found(tx.find<access.PartyConditions>(access.all_conditions(), id)).conditions
 }
 
-fn set_restrictions(me: Party, edit tx: Tx, id: Int, new: Restrictions) {
+// What's left out stays as it is, since inherited terms can be too many to send back.
+data NewRestrictions is Json { ask_first: List<Purpose>?, extra_terms: List<Text>? }
+
+fn set_restrictions(me: Party, edit tx: Tx, id: Int, new: NewRestrictions) {
+  error.check(
+    new.ask_first is not none or new.extra_terms is not none,
+    "Send ask_first, extra_terms or both.",
+  )
+
   collection = access.lock_collection(me, edit tx, id)
-  tx.must_change("""
-    update {access.custody_to_change(me, collection)}
-    set ask_first = {without_repeats(new.ask_first)}::text[], extra_terms = {new.extra_terms}::text[]
-    """)
+  custody = access.custody_to_change(me, collection)
+  if new.ask_first is some(purposes) {
+    tx.must_change("update {custody} set ask_first = {without_repeats(purposes)}::text[]")
+  }
+
+  if new.extra_terms is some(terms) {
+    tx.must_change("update {custody} set extra_terms = {terms}::text[]")
+  }
 }
 
 fn show_restrictions(me: Party, edit tx: Tx, id: Int) -> Restrictions {

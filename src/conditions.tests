@@ -30,6 +30,47 @@ test "only a collection's custodian restricts it" {
   })
 }
 
+test "a restriction that's left out or null stays as it is, and an empty one is lifted" {
+  with_server(() => {
+    iwi = enrol("Iwi", "community")
+    karakia = iwi.start_collection("Karakia")
+    path = "/collections/{karakia}/restrictions"
+    for (sent, status, kept) in [
+      (`{"ask_first":["cultural"]}`, 204, `{"ask_first":["cultural"],"extra_terms":["Ask."]}`),
+      (`{"ask_first":[],"extra_terms":null}`, 204, `{"ask_first":[],"extra_terms":["Ask."]}`),
+      (`{"extra_terms":["Tell."]}`, 204, `{"ask_first":["teaching"],"extra_terms":["Tell."]}`),
+      (`{"ask_first":null,"extra_terms":[]}`, 204, `{"ask_first":["teaching"],"extra_terms":[]}`),
+      (`{}`, 400, `{"ask_first":["teaching"],"extra_terms":["Ask."]}`),
+      (`{"ask_first":null}`, 400, `{"ask_first":["teaching"],"extra_terms":["Ask."]}`),
+    ] {
+      iwi.restrict(karakia, ["teaching"], ["Ask."])
+      expect iwi.put(path, sent).status() == status
+      expect iwi.get(path).body == kept
+    }
+  })
+}
+
+fn long_terms(word: Str) -> List<Text> {
+  List.filled_by(100, at => "{word} {at}".pad_end(400, '.'))
+}
+
+test "a community changes ask_first and keeps more terms than a request can carry" {
+  with_server(() => {
+    (archive, iwi) = (enrol("Archive", "institution"), enrol("Iwi", "community"))
+    tapes = archive.start_collection("Tapes")
+    (standing, extra) = (long_terms("Standing"), long_terms("Extra"))
+    archive.set_conditions([], terms: standing.map(term => term[..]))
+    archive.restrict(tapes, [], extra.map(term => term[..]))
+    archive.name(archive.add_recording(tapes, "Hui"), [iwi.id])
+    _ = iwi.accept(archive.offer(tapes, iwi))
+
+    path = "/collections/{tapes}/restrictions"
+    expect iwi.put(path, `{"ask_first":["research"]}`).status() == 204
+    expect json.decode<Restrictions>(iwi.get(path).body)
+      == Restrictions { ask_first: [:research], extra_terms: standing + extra }
+  })
+}
+
 // A party chooses how many terms it has, so a request that loads them costs what that party likes.
 // Here they can't be loaded at all, which must only matter to a route that shows or inherits them.
 test "no reply that leaves terms out depends on them" {
@@ -66,5 +107,6 @@ test "no reply that leaves terms out depends on them" {
     expect [archive, iwi, tom].map(party => paths.map(path => party.get(path).body)) == before
     expect tom.try_ask(hui, "teaching").text_at("status") == "awaiting"
     expect archive.decide(study, "refused").text_at("status") == "refused"
+    expect archive.put("/collections/{tapes}/restrictions", `{"ask_first":[]}`).status() == 204
   })
 }

@@ -142,6 +142,9 @@ class World:
         restrictions = {"ask_first": ["teaching"], "extra_terms": ["No copies."]}
         return self.archive, "PUT", f"/collections/{collection}/restrictions", restrictions
 
+    def restrict_only(self, custodian, **sent):
+        return custodian, "PUT", f"/collections/{self.tapes}/restrictions", sent
+
     def name(self, *ids):
         return self.archive, "PUT", f"/items/{self.hui}/concerns", {"community_ids": ids}
 
@@ -172,6 +175,8 @@ WRITES = {
     "recipient's conditions": lambda w: (w.iwi, "PUT", "/conditions", conditions(terms=["Ask."])),
     "restrict": lambda w: w.restrict(w.tapes),
     "restrict the transcript": lambda w: w.restrict(w.papers),
+    "set only ask_first": lambda w: w.restrict_only(w.archive, ask_first=["research"]),
+    "set only the terms": lambda w: w.restrict_only(w.archive, extra_terms=["No films."]),
     "add a record": lambda w: w.add(w.tapes, "recording", "Haka"),
     "add a transcript": lambda w: w.add(w.spare, "transcript", "Minutes", w.hui),
     "name": lambda w: w.name(w.hapu_id),
@@ -265,11 +270,12 @@ with running():
         for is_refusal_first in (True, False):
             asking_again_doesnt_shake_off_a_refusal_that_it_overlaps(refusal, is_refusal_first)
 
-    # Each write meets an acceptance from both sides, and meets itself. So do those to one use.
+    # Each write meets an acceptance from both sides, and meets itself. So do those to one row.
     pairs = [pair for each in WRITES for pair in (("accept", each), (each, "accept"), (each, each))]
     pairs += itertools.permutations(["ask again", "refuse", "withdraw a use"], 2)
     pairs += itertools.permutations(
         ["ask after withdrawing", "refuse a withdrawn use", "refuse a replaced use"], 2)
+    pairs += itertools.permutations(["set only ask_first", "set only the terms"])
     for first, second in dict.fromkeys(pairs):
         for is_mixed in (False, True) if "accept" in (first, second) else (True,):
             overlapping_writes_end_as_they_would_one_at_a_time(first, second, is_mixed)
