@@ -13,7 +13,7 @@ import server/row
 import server/row_ids { Id }
 import server/tables
 import server/verbs
-import ./consent { Conditions, Consent, Custodian, Decision }
+import ./consent { Conditions, Consent, Custodian, Decision, Purpose }
 
 // ## Callers
 
@@ -79,7 +79,8 @@ pub fn Party.check_can_claim(self) {
 // A record's lock covers its transcripts and descriptions, and their concerns, claims and uses.
 pub check LockedRecord { pub readonly id: ItemId }
 
-// A collection's lock covers its custodians, their restrictions, and which items are in it.
+// A collection's lock covers its custodians, their restrictions, and which items are in it. It's
+// also enough for `drop_inherited_grants`.
 pub check LockedCollection { pub readonly id: Int }
 
 // Locks the record that this item is, or belongs to.
@@ -255,6 +256,24 @@ pub fn carry_objections(edit tx: Tx, _: LockedRecord, from_use: Int, to_use: Int
 
 pub fn own_decisions(me: Party, _: LockedRecord) -> sql.Writable<UseDecisions, sql.Everyone> {
   UseDecisions.rows().restrict_to("party_id = {me.id}")
+}
+
+// Makes these purposes' uses that are `granted_before` for the caller into requests that it hasn't
+// answered. Only an acceptance adds such a grant, and that needs the collection's lock, so no
+// record is locked. It has to be one statement: Postgres then looks again at a row that the caller
+// is deciding on meanwhile, and leaves it.
+pub fn drop_inherited_grants(
+  edit tx: Tx,
+  me: Party,
+  collection: LockedCollection,
+  purposes: [Purpose],
+) {
+  tx.execute("""
+    delete from {UseDecisions.rows()}
+    where party_id = {me.id} and decision = 'granted_before' and use_id in (
+      select item_use.id from {Uses.rows()} join {Items.rows()} on item.id = item_use.item_id
+      where item.collection_id = {collection.id} and item_use.purpose = any({purposes}::text[]))
+    """)
 }
 
 pub data Decided is Row { use_id: Int, party_id: Int, decision: Decision }

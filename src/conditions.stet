@@ -52,6 +52,9 @@ fn set_restrictions(me: Party, edit tx: Tx, id: Int, new: NewRestrictions) {
   custody = access.custody_to_change(me, collection)
   if new.ask_first is some(purposes) {
     tx.must_change("update {custody} set ask_first = {without_repeats(purposes)}::text[]")
+
+    // An inherited use goes on past an inherited list, but not past one that its custodian sent.
+    access.drop_inherited_grants(edit tx, me, collection, purposes)
   }
 
   if new.extra_terms is some(terms) {

@@ -186,6 +186,109 @@ test "a transfer passes on the refusal of a withdrawn use" {
   })
 }
 
+// The iwi allows both purposes. `ids` are Tom's research, Ana's research and Tom's teaching.
+data Inherited { iwi: Actor, tom: Actor, tapes: Int, ids: List<Int> }
+
+fn inherit_three_permissions() -> Inherited {
+  (archive, iwi, _) = three_parties()
+  (tom, ana) = (enrol("Tom", "user"), enrol("Ana", "user"))
+  (tapes, hui) = one_record(archive, [iwi.id])
+  ids: List<Int> = [
+    archive.permit(tom, hui, "research"),
+    archive.permit(ana, hui, "research"),
+    archive.permit(tom, hui, "teaching"),
+  ]
+  iwi.set_conditions(["research", "teaching"])
+  _ = iwi.accept(archive.offer(tapes, iwi))
+  for id in ids { expect iwi.status_of(id) == "allowed" }
+  Inherited { iwi, tom, tapes, ids }
+}
+
+test "sending ask_first pauses an inherited use, until the purpose is taken out again" {
+  with_server(() => {
+    Inherited { iwi, tom, tapes, ids } = inherit_three_permissions()
+    _ = iwi.decide(ids[1], "approved")
+    iwi.ask_first(tapes, ["research"])
+    expect ids.map(id => iwi.status_of(id)) == ["awaiting", "allowed", "allowed"]
+    expect not tom.can_open(ids[0])
+    waiting = iwi.get("/uses?awaiting=true")
+    expect waiting.int_at("items.size") == 1 and waiting.int_at("items.0.id") == ids[0]
+
+    iwi.ask_first(tapes, [])
+    for id in ids { expect iwi.status_of(id) == "allowed" }
+  })
+}
+
+test "leaving ask_first out pauses nothing, and sending the inherited list back does" {
+  with_server(() => {
+    Inherited { iwi, tapes, ids, .. } = inherit_three_permissions()
+    path = "/collections/{tapes}/restrictions"
+    expect iwi.put(path, `{"extra_terms":["Name the iwi."]}`).status() == 204
+    expect iwi.put(path, `{}`).status() == 400
+    for id in ids { expect iwi.status_of(id) == "allowed" }
+    expect iwi.get(path).int_at("ask_first.size") == 7
+
+    expect iwi.put(path, iwi.get(path).body).status() == 204
+    for id in ids { expect iwi.status_of(id) == "awaiting" }
+  })
+}
+
+test "ask_first pauses a use for its sender alone, and in that collection alone" {
+  with_server(() => {
+    (archive, iwi, hapu) = three_parties()
+    (tom, (tapes, hui)) = (enrol("Tom", "user"), one_record(archive, [iwi.id, hapu.id]))
+    words = archive.add_transcript(archive.start_collection("Papers"), "Words", hui)
+    (study, reading) =
+      (archive.permit(tom, hui, "research"), archive.permit(tom, words, "research"))
+    for each in [iwi, hapu] {
+      each.set_conditions(["research"])
+      _ = each.accept(archive.offer(tapes, each))
+    }
+
+    expect archive.put("/collections/{tapes}/restrictions", `{"ask_first":["research"]}`).status()
+      == 404
+    iwi.ask_first(tapes, ["research"])
+    expect tom.status_of(study) == "awaiting" and tom.can_open(reading)
+    expect tom.get("/uses/{study}").json_at("custodians")
+      == `[{"party_id":2,"consent":"awaiting"},`
+        + `{"party_id":3,"consent":"allowed","decision":"granted_before"}]`
+    expect iwi.get("/uses?awaiting=true").int_at("items.0.id") == study
+    expect hapu.get("/uses?awaiting=true").int_at("items.size") == 0
+  })
+}
+
+test "sending ask_first and lifting it opens nothing that was refused or never granted" {
+  with_server(() => {
+    (archive, iwi, _) = three_parties()
+    (tom, ana) = (enrol("Tom", "user"), enrol("Ana", "user"))
+    (tapes, hui) = one_record(archive, [iwi.id])
+    (unanswered, granted) = (tom.ask(hui, "research"), archive.permit(ana, hui, "research"))
+    iwi.set_conditions(["research"])
+    _ = iwi.accept(archive.offer(tapes, iwi))
+    _ = iwi.decide(granted, "refused")
+
+    iwi.ask_first(tapes, ["research"])
+    iwi.ask_first(tapes, [])
+    expect tom.status_of(unanswered) == "awaiting" and ana.status_of(granted) == "refused"
+  })
+}
+
+test "a paused use stays paused when another custodian hands its share over" {
+  with_server(() => {
+    (_, iwi, hapu) = three_parties()
+    (tom, (tapes, hui)) = (enrol("Tom", "user"), one_record(hapu, [iwi.id, hapu.id]))
+    study = hapu.permit(tom, hui, "research")
+    iwi.set_conditions(["research"])
+    expect iwi.accept(hapu.offer(tapes, iwi)).int_at("shared") == 1 and tom.can_open(study)
+    iwi.ask_first(tapes, ["research"])
+
+    hapu.name(hui, [iwi.id])
+    expect iwi.accept(hapu.offer(tapes, iwi)).int_at("handed_over") == 1
+    expect tom.status_of(study) == "awaiting"
+    expect iwi.decide(study, "approved").text_at("status") == "allowed"
+  })
+}
+
 test "a contested record stays until the communities agree" {
   with_server(() => {
     (archive, iwi, hapu) = three_parties()

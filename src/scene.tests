@@ -91,6 +91,16 @@ pub fn Actor.restrict(self, collection: Int, ask_first: [Str], extra_terms: [Str
   expect @put("/collections/{collection}/restrictions", body).status() == 204
 }
 
+pub fn Actor.ask_first(self, collection: Int, purposes: [Str]) {
+  body = json.object().put("ask_first", purposes).finish()
+  expect @put("/collections/{collection}/restrictions", body).status() == 204
+}
+
+pub fn Actor.permit(self, user: Actor, item: Str, purpose: Str) -> Int {
+  body = json.object().put("user_id", user.id).put("purpose", purpose).put("note", "").finish()
+  @post("/items/{item}/permissions", body).int_at("id")
+}
+
 pub fn Actor.try_ask(self, item: Str, purpose: Str) -> Reply {
   @post("/items/{item}/uses", json.object().put("purpose", purpose).put("note", "Please").finish())
 }

@@ -22,6 +22,7 @@ type Verdict = approved | refused | withheld
 
 data Item { id: Text, record: Int }
 data Restricted is Json { ask_first: List<Text>, extra_terms: List<Text> }
+data SentRestrictions is Json { ask_first: List<Text>?, extra_terms: List<Text>? }
 
 // Where an item is, and each of its custodians' restrictions, by the custodian's id.
 data Held { collection_id: Int, custodians: Map<Int, Restricted> }
@@ -49,7 +50,8 @@ data World {
   verdicts: Map<(Int, Int, Text), Verdict> = Map(),  // By party, item and purpose.
   // The id and whether it's sole, by record and party.
   claims: Map<(Int, Int), (Int, Bool)> = Map(),
-  names: Map<(Int, Int), List<Int>> = Map(),  // By record and custodian.
+  names: Map<(Int, Int), List<Int>> = Map(),            // By record and custodian.
+  sent_ask_first: Map<(Int, Int), List<Text>> = Map(),  // By custodian and item.
   open_offers: List<Offer> = [],
   step: Int = 0,
 
@@ -57,6 +59,7 @@ data World {
   moves: Int = 0,
   overlaps: Int = 0,
   stale_offers: Int = 0,
+  pauses: Int = 0,
 }
 
 // ## What the server shows
@@ -152,7 +155,7 @@ fn World.name(edit self, record: Int, giver: Int, community: Int) {
 }
 
 // Names a community for a record and most of those beside it, and offers their collection to that
-// one, or to each that the record names.
+// one, or to each that the record names. It does the latter until offers have overlapped.
 fn World.make_offers(edit self) {
   record = @rng.below(record_count)
   (giver, community) = (@any_custodian(record), @any_community())
@@ -161,7 +164,8 @@ fn World.make_offers(edit self) {
     if other == record or (is_beside and @rng.below(4) > 0) { @name(other, giver.id, community.id) }
   }
 
-  for recipient in if @rng.below(2) == 0 { @named_by(giver.id, record) } else { [community.id] } {
+  is_to_each = @overlaps == 0 or @rng.below(2) == 0
+  for recipient in if is_to_each { @named_by(giver.id, record) } else { [community.id] } {
     @offer(@held[record].collection_id, giver, recipient)
   }
 }
@@ -286,6 +290,7 @@ fn World.accept(edit self, offer: Offer, outcomes: Map<Text, Text>) {
     expect after[at].custodians.has(offer.giver) == (end == "shared")
     @check_custody(at, after[at], offer.giver, offer.recipient)
     @pass_on_verdicts(at, after[at], offer.giver, offer.recipient)
+    if end == "handed_over" { _ = @sent_ask_first.swap_remove((offer.giver, at)) }
     if at < record_count {
       if not @held[at].custodians.has(offer.recipient) {
         @names.put((at, offer.recipient), offer.named[at])
@@ -395,21 +400,58 @@ fn World.change_conditions(edit self) {
   )
 }
 
-// Half of the time, this lifts every restriction.
+// Half of the time, this lifts the restrictions that it sends. It may leave either kind out.
 fn World.restrict(edit self) {
   item = @rng.below(@items.size)
   (holder, collection_id) = (@any_custodian(item), @held[item].collection_id)
-  var new = Restricted { ask_first: [], extra_terms: [] }
+  var sent = SentRestrictions { ask_first: some([]), extra_terms: some([]) }
   if @rng.below(2) == 0 {
-    new = Restricted {
-      ask_first: purposes.filter(_ => @rng.below(2) == 0),
-      extra_terms: ["Term {@step}"],
+    sent.ask_first = purposes.filter(_ => @rng.below(2) == 0)
+    sent.extra_terms = some(["Term {@step}"])
+  }
+
+  match @rng.below(4) {
+    0 => sent.ask_first = none
+    1 => sent.extra_terms = none
+    else => {}
+  }
+
+  @send_restrictions(holder, collection_id, sent)
+}
+
+// Few uses are inherited, so this goes looking for one.
+fn World.pause_inherited(edit self) {
+  for each in @live_uses() {
+    answer =
+      each.custodians.first_where(answer => answer.decision == "granted_before") else continue
+    sent = SentRestrictions { ask_first: some([copy each.purpose]), extra_terms: none }
+    return @send_restrictions(@holder(answer.party_id), @held[@item_of(each)].collection_id, sent)
+  }
+}
+
+// The only decisions to change are the sender's inherited grants, there, of the purposes sent.
+fn World.send_restrictions(edit self, holder: Actor, collection_id: Int, sent: SentRestrictions) {
+  before = list_uses(@user)
+  expect holder.put("/collections/{collection_id}/restrictions", json.encode(sent)).status() == 204
+  for at, now in list_uses(@user) {
+    is_listed = @held[@item_of(now)].collection_id == collection_id
+      and sent.ask_first is some(listed)
+      and listed.has(now.purpose)
+    for place, was in before[at].custodians {
+      is_paused = is_listed and was.party_id == holder.id and was.decision == "granted_before"
+      expect now.custodians[place].decision == if is_paused { none } else { was.decision }
+      if is_paused { @pauses += 1 }
     }
   }
 
-  expect holder.put("/collections/{collection_id}/restrictions", json.encode(new)).status() == 204
-  for edit each in @held {
-    if each.collection_id == collection_id { each.custodians.put(holder.id, new) }
+  for at in 0..@held.size {
+    if @held[at].collection_id != collection_id { continue }
+    edit own = @held[at].custodians[holder.id]
+    if sent.extra_terms is some(terms) { own.extra_terms = terms }
+    if sent.ask_first is some(listed) {
+      own.ask_first = listed
+      @sent_ask_first.put((holder.id, at), listed)
+    }
   }
 }
 
@@ -496,6 +538,7 @@ fn World.check_open_uses(self) {
       expect stance is not :refuses and verdict is not some(:refused | :withheld)
       if verdict is some(:approved) { continue }
 
+      if @sent_ask_first.get((id, item)) is some(listed) { expect not listed.has(each.purpose) }
       is_inherited =
         each.custodians.any(answer => answer.party_id == id and answer.decision == "granted_before")
       expect stance is :allows and (is_inherited or not restricted.ask_first.has(each.purpose))
@@ -588,15 +631,19 @@ fn new_world(seed: Int) -> World {
   world
 }
 
+fn World.has_reached_every_case(self) -> Bool {
+  @moves >= 4 and @overlaps > 0 and @stale_offers > 0 and @pauses > 0
+}
+
 test "no history loses a custodian or term, widens access, settles a claim or shows the wrong rows" {
   set_time_limit(5m)
   seed = each(1..=12)
   with_server(() => {
     var world = new_world(seed)
-    while world.step < 80 or world.moves < 4 or world.overlaps == 0 or world.stale_offers == 0 {
+    while world.step < 80 or not world.has_reached_every_case() {
       world.step += 1
       expect world.step <= 300
-      match world.rng.below(22) {
+      match world.rng.below(23) {
         0..=2 => world.ask_or_withdraw()
         3..=4 => world.change_conditions()
         5..=7 => world.decide()
@@ -605,6 +652,7 @@ test "no history loses a custodian or term, widens access, settles a claim or sh
         12 => world.rename_or_transcribe()
         13..=15 => world.make_offers()
         16 => world.refuse_withdrawn()
+        17 => world.pause_inherited()
         else => world.answer_offer()
       }
 

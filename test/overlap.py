@@ -69,10 +69,11 @@ class World:
     """An archive has offered the iwi a recording, which Tom is using, and has twice used to teach.
 
     The recording is handed over with its whole collection, unless that's mixed. Then the collection
-    is divided, and the recording is shared until the hapū accepts too.
+    is divided, and the recording is shared until the hapū accepts too. If it's inherited, the iwi
+    has already accepted, so Tom's research goes on under the archive's grant.
     """
 
-    def __init__(self, is_mixed=False):
+    def __init__(self, is_mixed=False, is_inherited=False):
         number = next(world_numbers)
         self.archive_id, self.archive = enrol(f"Archive {number}", "institution")
         self.iwi_id, self.iwi = enrol(f"Iwi {number}", "community")
@@ -95,6 +96,9 @@ class World:
         self.to_hapu = ok(*self.offer(self.hapu_id))["id"]
         ok(*self.add(self.tapes, "recording", "Birds") if is_mixed else self.name(self.iwi_id))
         self.to_iwi = ok(*self.offer(self.iwi_id))["id"]
+        if is_inherited:
+            ok(*self.accept())
+            self.tapes = ok(self.iwi, "GET", f"/items/{self.hui}")["collection_id"]
 
     def ask_and_withdraw(self):
         lesson = ok(*self.ask("teaching"))["id"]
@@ -194,6 +198,15 @@ WRITES = {
     "withdraw a use": lambda w: (w.tom, "DELETE", f"/uses/{w.study}"),
 }
 
+# What the iwi can do once it holds the recording.
+HEIRS_WRITES = {
+    "pause": lambda w: w.restrict_only(w.iwi, ask_first=["research"]),
+    "lift the pause": lambda w: w.restrict_only(w.iwi, ask_first=[]),
+    "heir approves": lambda w: (w.iwi, "PUT", f"/uses/{w.study}/decision", {"decision": "approved"}),
+    "heir refuses": lambda w: (w.iwi, "PUT", f"/uses/{w.study}/decision", {"decision": "refused"}),
+}
+ALL_WRITES = WRITES | HEIRS_WRITES
+
 
 def without_ids(reply):
     status, body = reply
@@ -201,23 +214,24 @@ def without_ids(reply):
 
 
 @functools.cache
-def one_at_a_time(first, second, is_mixed):
-    world = World(is_mixed)
-    return [without_ids(call(*WRITES[each](world))) for each in (first, second)], world.rows()
+def one_at_a_time(first, second, **kind_of_world):
+    world = World(**kind_of_world)
+    return [without_ids(call(*ALL_WRITES[each](world))) for each in (first, second)], world.rows()
 
 
-def overlapping_writes_end_as_they_would_one_at_a_time(first, second, is_mixed):
-    world = World(is_mixed)
+def overlapping_writes_end_as_they_would_one_at_a_time(first, second, **kind_of_world):
+    world = World(**kind_of_world)
     is_second_answered = lambda: len(stuck_transactions()) == 1
-    *replies, is_overtaken = overlap(WRITES[first](world), WRITES[second](world), is_second_answered)
+    requests = ALL_WRITES[first](world), ALL_WRITES[second](world)
+    *replies, is_overtaken = overlap(*requests, is_second_answered)
     replies, rows = [without_ids(each) for each in replies], world.rows()
 
     # What's answered while an acceptance is still running has to count as coming before it.
-    may_be_in_order = not (first == "accept" and is_overtaken)
+    may_be_in_order = not (first in ("accept", "accept the other offer") and is_overtaken)
     assert (
-        (may_be_in_order and (replies, rows) == one_at_a_time(first, second, is_mixed))
-        or (replies[::-1], rows) == one_at_a_time(second, first, is_mixed)
-    ), (first, second, is_mixed, replies)
+        (may_be_in_order and (replies, rows) == one_at_a_time(first, second, **kind_of_world))
+        or (replies[::-1], rows) == one_at_a_time(second, first, **kind_of_world)
+    ), (first, second, kind_of_world, replies)
 
 
 def a_strangers_write_neither_waits_for_an_acceptance_nor_makes_it_start_again(write):
@@ -258,7 +272,7 @@ def a_write_gives_up_on_a_long_acceptance_and_another_acceptance_doesnt():
     refuse = lambda: call(*world.refuse(world.study))
     first, second, refused = overlap(world.accept(), WRITES["accept the other offer"](world), refuse)
     assert (first[0], second[0], refused[0]) == (200, 200, 503)
-    assert world.rows() == one_at_a_time("accept", "accept the other offer", True)[1]
+    assert world.rows() == one_at_a_time("accept", "accept the other offer", is_mixed=True)[1]
 
 
 with running():
@@ -278,7 +292,13 @@ with running():
     pairs += itertools.permutations(["set only ask_first", "set only the terms"])
     for first, second in dict.fromkeys(pairs):
         for is_mixed in (False, True) if "accept" in (first, second) else (True,):
-            overlapping_writes_end_as_they_would_one_at_a_time(first, second, is_mixed)
+            overlapping_writes_end_as_they_would_one_at_a_time(first, second, is_mixed=is_mixed)
+
+    # A pause changes decisions without their records' locks, so it meets each other write to them.
+    for each in (*HEIRS_WRITES, "accept the other offer", "refuse", "withdraw a use", "ask"):
+        for first, second in (("pause", each), (each, "pause")):
+            overlapping_writes_end_as_they_would_one_at_a_time(
+                first, second, is_mixed=True, is_inherited=True)
 
     for write in WRITES:
         a_strangers_write_neither_waits_for_an_acceptance_nor_makes_it_start_again(write)
