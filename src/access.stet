@@ -377,7 +377,7 @@ pub fn own_claims(me: Party, record: LockedRecord) -> sql.Writable<Claims, sql.E
 }
 
 // Those who would have to settle a record's claims see them: its claimants, its custodians, and the
-// communities that they name.
+// communities that they name. Only take a statement from `readable_statements`.
 pub fn visible_claims(me: Party) -> sql.Rows<Claims> {
   Claims.rows()
     .where_any([
@@ -386,6 +386,19 @@ pub fn visible_claims(me: Party) -> sql.Rows<Claims> {
       "record_id in (select label.id from {records_about(me)} label)",
     ])
     .read_only()
+}
+
+pub data ClaimStatement is Row { id: Int, statement: Text }
+
+// Any community can become a claimant, so that alone doesn't show it another's statement.
+pub fn readable_statements(me: Party) -> sql.Rows<ClaimStatement> {
+  // With an `exists` for each side of the union, Postgres may read all that the caller holds.
+  """
+    select id, statement from {Claims.rows()}
+    where community_id = {me.id} or exists (
+      select 1 from {held_items(me)} where item.id = claim.record_id
+      union all select 1 from {records_about(me)} label where label.id = claim.record_id)
+    """
 }
 
 // ## Accepting a transfer

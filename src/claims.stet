@@ -2,13 +2,14 @@
 // claim and shows it to those involved. Only the claimant can withdraw it, and nobody can rule on
 // it.
 import error
+import format
 import json { Json }
 import sql { Row }
 import server/db { Page, Tx }
 import server/http { Created }
 import server/owned
 import server/verbs { Verbs }
-import ./access { ItemId, Party }
+import ./access { ClaimStatement, ItemId, Party }
 import ./items
 import ./uses { Note }
 
@@ -37,13 +38,23 @@ fn make_claim(me: Party, edit tx: Tx, id: ItemId, new: NewClaim) -> Created<Made
   )
 }
 
-data ClaimView is Json, Row {
+data Summary is Json, Row {
   id: Int,
   record_id: ItemId,
   community_id: Int,
   is_sole: Bool,
-  statement: Text,
   made_at: Moment,
+}
+
+data ClaimView is Json { summary: format.Flat<Summary>, statement: Text? }
+
+fn views(me: Party, edit tx: Tx, found: [Summary]) -> List<ClaimView> {
+  readable = tx.all<ClaimStatement>("""
+    select * from {access.readable_statements(me)} readable
+    where id = any({found.map(each => each.id)})
+    """)
+  statements = Map.of(readable, each => (each.id, each.statement))
+  found.map(each => ClaimView { summary: format.Flat(each), statement: statements.get(each.id) })
 }
 
 data Filter is http.Query { record_id: ItemId?, awaiting: Bool = false }
@@ -69,12 +80,13 @@ fn list_claims(
       """)
   }
 
-  tx.page<ClaimView>(rows, "id", paging.page())
+  page = tx.page<Summary>(rows, "id", paging.page())
+  Page { items: views(me, edit tx, page.items), next: page.next }
 }
 
 fn withdraw(me: Party, edit tx: Tx, id: Int) {
   me.check_can_claim()
-  made = error.found(tx.find<ClaimView>(access.visible_claims(me), id))
+  made = error.found(tx.find<Summary>(access.visible_claims(me), id))
   record = access.lock_record(edit tx, made.record_id)
   tx.must_change("delete from {access.own_claims(me, record)} where id = {id}")
 }

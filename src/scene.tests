@@ -145,8 +145,13 @@ pub fn Actor.offer(self, collection: Int, recipient: Actor) -> Int {
   @try_offer(collection, recipient).int_at("id")
 }
 
-pub fn Actor.try_claim(self, record: Str, is_sole: Bool = false) -> Reply {
-  body = json.object().put("is_sole", is_sole).put("statement", "Our kuia speaks here.").finish()
+pub fn Actor.try_claim(
+  self,
+  record: Str,
+  is_sole: Bool = false,
+  statement: Str = "Our kuia speaks here.",
+) -> Reply {
+  body = json.object().put("is_sole", is_sole).put("statement", statement).finish()
   @post("/items/{record}/claims", body)
 }
 

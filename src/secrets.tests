@@ -109,6 +109,24 @@ test "a user, a claimant or a community whose offer was withdrawn doesn't learn 
   })
 }
 
+test "a community that neither holds a record nor is named for it doesn't learn a statement" {
+  set_time_limit(10m)
+  two_worlds.run(with_server, worlds => {
+    cast = assemble()
+    _ = worlds.secretly_either(
+      cast.iwi.client,
+      clients([cast.giver, cast.user, cast.claimant, cast.mistaken]),
+      () => cast.named.try_claim(cast.record, statement: "Our whakapapa, from Hine to Rangi"),
+      () => cast.named.try_claim(cast.record, statement: ""),
+    )
+
+    // It was named once, and now tries claiming to read and then withdrawing.
+    spying = cast.mistaken.try_claim(cast.record).int_at("id")
+    expect cast.mistaken.get("/claims").int_at("items.size") == 3
+    expect cast.mistaken.delete("/claims/{spying}").status() == 204
+  })
+}
+
 test "a giver that has left learns nothing of what becomes of a record" {
   set_time_limit(10m)
 

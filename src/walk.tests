@@ -571,6 +571,7 @@ fn World.check_awaiting(self) {
 
 data ListedItem is Json { id: Text }
 data Listed is Json { id: Int }
+data ListedClaim is Json { id: Int, statement: Text? }
 
 fn listed_items(actor: Actor, path: Str) -> Set<Text> {
   Set.of(json.decode<List<ListedItem>>(actor.get(path).json_at("items")).map(each => each.id))
@@ -596,17 +597,24 @@ fn World.check_lists(self, party: Actor) {
   due_offers = @open_offers.filter(offer => offer.recipient == party.id).map(offer => offer.id)
   expect listed_ids(party, "/transfers?awaiting=true") == Set.of(due_offers)
 
-  var seen_claims = Set<Int>(), due_claims = Set<Int>()
+  var seen_claims = Set<Int>(), readable_claims = Set<Int>(), due_claims = Set<Int>()
   for (record, claimant), (id, is_sole) in @claims {
     if held.has(record) or named.has(record) or @claims.has((record, party.id)) {
       seen_claims.add(id)
     }
 
+    if held.has(record) or named.has(record) or claimant == party.id { readable_claims.add(id) }
+
     is_unmet = is_sole or not @custodians(record).has(claimant)
     if held.has(record) and claimant != party.id and is_unmet { due_claims.add(id) }
   }
 
-  expect listed_ids(party, "/claims") == seen_claims
+  listed = json.decode<List<ListedClaim>>(party.get("/claims").json_at("items"))
+  expect Set.of(listed.map(each => each.id)) == seen_claims
+  for each in listed {
+    expect (each.statement is not none) == readable_claims.has(each.id)
+  }
+
   expect listed_ids(party, "/claims?awaiting=true") == due_claims
 }
 
