@@ -43,6 +43,17 @@ pub fn of_party(edit tx: Tx, id: Int) -> Conditions {
 data NewRestrictions is Json { ask_first: List<Purpose>?, extra_terms: List<Text>? }
 
 fn set_restrictions(me: Party, edit tx: Tx, id: Int, new: NewRestrictions) {
+  // Sending `ask_first` always pauses inherited uses, of just those purposes and that collection.
+  claim if succeeds and new.ask_first is not none { access.drop_inherited_grants called }
+  claim before access.drop_inherited_grants(_, whose, locked, paused) {
+    whose.id == me.id
+      and new.ask_first is some(sent)
+      and paused == sent
+      and any access.lock_collection(_, _, wanted) returned found {
+        wanted == id and found.id == locked.id
+      }
+  }
+
   error.check(
     new.ask_first is not none or new.extra_terms is not none,
     "Send ask_first, extra_terms or both.",

@@ -78,6 +78,11 @@ pub fn Custodian.consent(self, purpose: Purpose, decision: Decision?) -> Consent
   claim if decision is some(:approved) { result is not :awaiting }
   claim if decision is some(:not_granted_before) { result is not :allowed }
 
+  // Once an inherited grant is out of the way, `ask_first` leaves nothing but its own approval.
+  claim if result is :allowed and @restrictions.ask_first.has(purpose) {
+    decision is some(:approved | :granted_before)
+  }
+
   // A request that nobody has looked at gets through just where the custodian said that it may.
   claim if decision is none and result is not :refused {
     (result is :allowed)
@@ -109,6 +114,18 @@ pub proof fn consent_has_few_cases(
   require one.restrictions.ask_first.has(purpose) == other.restrictions.ask_first.has(other_purpose)
 
   claim one.consent(purpose, decision) == other.consent(other_purpose, decision)
+}
+
+// Pausing an inherited use makes it await the custodian. It never opens a use, whatever `ask_first`
+// later has, and taking the purpose out again puts the use back as it was.
+pub proof fn pausing_never_widens(custodian: Custodian, purpose: Purpose) {
+  claim custodian.consent(purpose, none)
+    == if custodian.restrictions.ask_first.has(purpose)
+        and not custodian.conditions.refused.has(purpose) {
+          :awaiting
+        } else {
+          custodian.consent(purpose, :granted_before)
+        }
 }
 
 // What an item's custodians say together.

@@ -184,6 +184,27 @@ pub proof fn never_widens_asking_again(
   }
 }
 
+// A custodian that has sent a purpose in `ask_first` has no inherited grant of it. No transfer that
+// it stays through gives it one or takes the purpose out, so only its own approval goes on
+// counting.
+pub proof fn keeps_asking_first(
+  change: Succession,
+  id: Int,
+  purpose: Purpose,
+  decisions: Decisions,
+) {
+  require change.before.get(id) is some(own) and own.restrictions.ask_first.has(purpose)
+  require decisions.get(id) is not some(:granted_before)
+  require id != change.giver or change.giver_stays
+
+  claim change.custodians()[id].restrictions.ask_first.has(purpose)
+  claim change.decisions(purpose, decisions).get(id) is not some(:granted_before)
+  claim if change.custodians()[id].consent(purpose, change.decisions(purpose, decisions).get(id))
+      is :allowed {
+    decisions.get(id) is some(:approved)
+  }
+}
+
 // Every term that a user would have been shown before a transfer is still shown after it.
 pub proof fn keeps_every_term(change: Succession, id: Int, term: Text) {
   require change.before.get(id) is some(custodian) and custodian.terms().has(term)
