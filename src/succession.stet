@@ -171,15 +171,10 @@ pub proof fn never_widens_asking_again(
   }
 
   after = change.custodians()
-  decided = change.decisions(purpose, decisions)
   if consent.joint(after, purpose, kept_after) is :allowed {
     prove after[change.recipient].consent(purpose, kept_after.get(change.recipient)) is :allowed
     prove every id, custodian in change.before {
       custodian.consent(purpose, kept_before.get(id)) is :allowed
-    } by {
-      if id != change.giver and id != change.recipient {
-        prove after.get(id) == some(custodian) and decided.get(id) == decisions.get(id)
-      }
     }
   }
 }
