@@ -52,6 +52,16 @@ def run():
     restrictions = {"ask_first": [], "extra_terms": []}
     ok(iwi, "PUT", f"/collections/{first['collection_ids'][0]}/restrictions", restrictions)
 
+    # Once its conditions let every inherited use go on, the iwi pauses them all.
+    ok(iwi, "PUT", "/conditions", {"allowed": ["research"], "refused": [], "terms": []})
+    assert ok(iwi, "GET", "/uses?awaiting=true")["items"] == []
+    for collection in first["collection_ids"]:
+        ok(iwi, "PUT", f"/collections/{collection}/restrictions", {"ask_first": ["research"]})
+    assert len(ok(iwi, "GET", "/uses?awaiting=true")["items"]) == 100
+    left = subprocess.check_output(["psql", os.environ["DATABASE_URL"], "-Atc",
+                                    "select party_id, count(*) from decision group by 1"], text=True)
+    assert left == f"{hapu_id}|{RECORDS // 2}\n", left
+
     # The largest item that a request can carry.
     own = ok(iwi, "POST", "/collections", {"title": "Own"})["id"]
     long_item = {"kind": "document", "title": "Long", "content": "a" * 1_999_900}
