@@ -1,6 +1,6 @@
 # Returning Records to Communities
 
-An HTTP service, on Postgres, that transfers collections from institutions to the communities that they concern. SPEC.md is the brief. NOTES.md has the open questions and the detailed rules.
+An HTTP service, on Postgres, that transfers collections from institutions to the communities that they concern. SPEC.md is the brief. NOTES.md has the detailed rules, and an open question.
 
 A custodian names the communities that each record concerns, and offers each community its part of a collection. When a community accepts, the service divides the collection, moves the records with their transcripts and descriptions, and lists the existing uses that need a new decision. A record that concerns several communities is held jointly, and a contested one stays where it is.
 
@@ -47,13 +47,13 @@ Each takes a bearer token. A list returns `items`, and a `next` to pass as `?aft
 | `PUT /conditions` | Institution, community | `allowed` and `refused` purposes, and `terms` |
 | `POST /collections` | Institution, community | `title` |
 | `GET /collections`, `GET /collections/:id` | Custodian | What it holds, and with whom |
-| `GET`, `PUT /collections/:id/restrictions` | Custodian | `ask_first` purposes and `extra_terms`, on top of its conditions |
+| `GET`, `PUT /collections/:id/restrictions` | Custodian | `ask_first` purposes and `extra_terms`, on top of its conditions. One that's left out stays as it is. Sending `ask_first` pauses inherited uses too |
 | `POST /collections/:id/items` | Sole custodian | `kind`, `title`, `content`, and for a transcript or description, `source_id` |
 | `GET /items`, `GET /items/:id` | Custodian | Filters: `collection_id`, `source_id` |
 | `GET`, `PUT /items/:id/concerns` | Custodian | `community_ids` |
 | `GET /records-about-us` | Community | The records that a custodian says concern it |
 | `POST /items/:id/claims` | Community | `is_sole`, `statement` |
-| `GET /claims` | Those involved | Filters: `record_id`, `awaiting=true` |
+| `GET /claims` | Those involved | Filters: `record_id`, `awaiting=true`. Only custodians and those they name see another's `statement` |
 | `DELETE /claims/:id` | Claimant | Withdraws it |
 | `POST /collections/:id/transfers` | Custodian | Offers `recipient_id` the records that name it |
 | `GET /transfers`, `GET /transfers/:id` | Giver, recipient | Filter: `awaiting=true` |
@@ -64,7 +64,7 @@ Each takes a bearer token. A list returns `items`, and a `next` to pass as `?aft
 | `POST /items/:id/uses` | Any party | Asks for a use: `purpose`, `note` |
 | `POST /items/:id/permissions` | Custodian | Enters one that it gave earlier: `user_id`, `purpose`, `note` |
 | `GET /uses`, `GET /uses/:id` | Custodian, user | Filters: `item_id`, `user_id`, `awaiting=true` |
-| `PUT /uses/:id/decision` | Custodian | `decision`: approved or refused |
+| `PUT /uses/:id/decision` | Custodian | `decision`: approved or refused. Refusing a withdrawn use refuses the user's latest request |
 | `GET /uses/:id/content` | User | The item and its terms, while the use is allowed |
 | `DELETE /uses/:id` | User | Withdraws it |
 
@@ -79,6 +79,11 @@ A proof knows which rows a statement was given and what was done with those that
 **Proved, of uses:**
 - A use is allowed exactly when every custodian consents. A custodian's refusal always stands. It only consents by its own approval, or to a purpose that its own conditions allow.
 - The route that gives a user an item's content first finds an allowed use that is the caller's own, and is of that item. The use is judged by the custodians that were loaded for the item's collection, and the decisions that were loaded for that use. The content comes with all of those custodians' terms.
+
+**Proved, of `ask_first`:**
+- A request that sends it always goes on to drop the sender's inherited grants, for that collection and those purposes. One that leaves it out drops none. Which rows that removes, and saving the list, are only tested.
+- With no inherited grant, only the custodian's own approval counts for a purpose in its list. No transfer that it stays through gives it such a grant, or takes the purpose out.
+- Dropping a grant never opens a use. The use awaits the custodian while the purpose is in the list, unless its conditions refuse it, and otherwise stands as it did.
 
 **Proved, of what a transfer does to custodians and uses:**
 - A use that's allowed after a transfer was allowed before it. So was a newcomer's request, and so was asking again after a withdrawal, given that this keeps just the objections.
@@ -104,9 +109,10 @@ Finding an offer's records, their claims and whether they've changed, and giving
 **Checked by the database at every commit:** every collection, and so every item, has a custodian. Each custodian of an item either added it or accepted a transfer of it. A transcript or description has the same custodians as its record.
 
 **Only tested:**
-- **Who sees what.** One test tries every route as a stranger. Three play a scene twice, with different secrets, and compare every reply to a user, a claimant, a named community, the recipient of a withdrawn offer and a giver that has left. They allow for two things that NOTES.md asks about: ids that count up, and what a past giver keeps or can learn by asking for a use. They don't compare how long a reply takes.
+- **Who sees what.** One test tries every route as a stranger. Four play a scene twice, with different secrets, one of them a claim's statement, and compare every reply to a user, a claimant, a named community, the recipient of a withdrawn offer and a giver that has left. They allow for two things that NOTES.md describes: ids that count up, and what a past giver keeps or can learn by asking for a use. They don't compare how long a reply takes.
 - **What awaits a custodian.** The list of uses is compared with the rule of consent in each of its cases.
-- **Writes that overlap.** The proofs go by the rows that an acceptance loaded, and locks keep those from changing before it commits. A script holds an acceptance at its commit and sends each kind of write. One that's answered meanwhile has to be honoured, and a stranger's mustn't make it start again.
-- **How collections are divided,** which part keeps the id, and that asking again doesn't shake off a refusal.
+- **Writes that overlap.** The proofs go by the rows that an acceptance loaded, and locks keep those from changing before it commits. A script holds an acceptance at its commit and sends each kind of write. One that's answered meanwhile has to be honoured, and a stranger's mustn't make it start again. It also overlaps a refusal with asking again, and `ask_first` with decisions on the uses that it pauses.
+- **Refusals.** Refusing a withdrawn use reaches the user's latest, and asking again doesn't shake that off.
+- **How collections are divided,** which part keeps the id, and that a restriction which is left out stays as it is.
 
-The tests include random histories, with restrictions, terms, and offers that overlap or go stale. There are also races, crashes during an acceptance, and transfers of 10,000 and 30,000 items through the built program, the second while others are writing. Accepting 300,000 items, run by hand, took about a minute.
+The tests include random histories, with restrictions, terms, and offers that overlap or go stale. There are also races, crashes during an acceptance, and transfers of 10,000 and 30,000 items through the built program, the second while others are writing. Accepting 300,000 items, run by hand, took about a minute, and pausing their 300,000 uses took two seconds.
