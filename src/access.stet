@@ -79,8 +79,8 @@ pub fn Party.check_can_claim(self) {
 // A record's lock covers its transcripts and descriptions, and their concerns, claims and uses.
 pub check LockedRecord { pub readonly id: ItemId }
 
-// A collection's lock covers its custodians, their restrictions, and which items are in it. It's
-// also enough for `drop_inherited_grants`.
+// A collection's lock covers its custodians, their restrictions and standing decisions, and which
+// items are in it. It's also enough for `drop_inherited_grants`.
 pub check LockedCollection { pub readonly id: Int }
 
 // Locks the record that this item is, or belongs to.
@@ -281,6 +281,29 @@ pub data Decided is Row { use_id: Int, party_id: Int, decision: Decision }
 // Only show these for a use that the caller has reached in another way.
 pub fn decisions() -> sql.Rows<Decided> {
   "select use_id, party_id, decision from {UseDecisions.rows()}"
+}
+
+// ## Standing decisions
+
+pub type StandingRows {}
+
+StandingRows is tables.Shared {
+  name = "standing_decision"
+  fixed = ["collection_id", "party_id", "user_id", "purpose"]
+}
+
+// Every custodian's, in the collections that the caller holds. This is the only way to a reason.
+pub fn held_standing(me: Party) -> sql.Rows<StandingRows> {
+  StandingRows.rows()
+    .where("collection_id in (select custody.collection_id from {own_custody(me)})")
+    .read_only()
+}
+
+pub fn standing_to_change(
+  me: Party,
+  collection: LockedCollection,
+) -> sql.Writable<StandingRows, sql.Everyone> {
+  StandingRows.rows().restrict_to("party_id = {me.id} and collection_id = {collection.id}")
 }
 
 // ## Concerns

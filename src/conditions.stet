@@ -39,6 +39,13 @@ pub fn of_party(edit tx: Tx, id: Int) -> Conditions {
   error.found(tx.find<access.PartyConditions>(access.all_conditions(), id)).conditions
 }
 
+pub fn check_can_approve(me: Party, edit tx: Tx, collection_id: Int, purpose: Purpose) {
+  own = load_custodians_without_terms(edit tx, [collection_id])[collection_id][me.id].conditions
+  if own.refused.has(purpose) {
+    fail error.conflict("Your own conditions refuse that purpose.", code: "against_conditions")
+  }
+}
+
 // What's left out stays as it is, since inherited terms can be too many to send back.
 data NewRestrictions is Json { ask_first: List<Purpose>?, extra_terms: List<Text>? }
 

@@ -204,5 +204,25 @@ pub Migrations is db.Schema {
           primary key (transfer_id, use_id))
         """,
     ),
+
+    // An older build would let a user past a standing refusal or an `until`, so it must not start.
+    db.step(
+      "create_standing_decision",
+      """
+        create table standing_decision (
+          id bigserial primary key,
+          collection_id bigint not null references collection,
+          party_id bigint not null references party,
+          user_id bigint not null references party,
+          purpose text not null,
+          decision text not null,
+          reason text,
+          until timestamptz check (until is null or decision in ('approved', 'granted_before')),
+          reopen boolean not null check (not reopen or decision = 'approved'),
+          decided_at timestamptz not null default now(),
+          unique (collection_id, user_id, purpose, party_id));
+        create index standing_decision_by_collection on standing_decision (collection_id, id)
+        """,
+    ).block_rollback(),
   ]
 }

@@ -18,6 +18,7 @@ import ./database
 import ./handover
 import ./items
 import ./parties
+import ./standing
 import ./transfers
 import ./uses
 
@@ -32,6 +33,7 @@ fn add_routes(edit router: http.Router<Text>) {
   items.add_routes(edit router)
   conditions.add_routes(edit router)
   uses.add_routes(edit router)
+  standing.add_routes(edit router)
   concerns.add_routes(edit router)
   transfers.add_routes(edit router)
   claims.add_routes(edit router)

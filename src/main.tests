@@ -96,6 +96,8 @@ fn set_up_customer(name: Str) -> Customer {
   permission = json.object().put("user_id", user.id).put("purpose", "commercial").put("note", "")
   _ = archive.post("/items/{records[2]}/permissions", permission.finish())
   _ = iwi.try_claim(records[1])
+  _ = archive.approve_all(tapes, user, "{name} project", Clock.now() + 24h, reopen: true)
+  _ = archive.refuse_all(tapes, user, "teaching", "{name} dispute")
 
   archive.name(records[0], [iwi.id])
   _ = iwi.accept(archive.offer(tapes, iwi))
@@ -111,10 +113,11 @@ test "each route keeps strangers out" {
   access_test.run(with_distinct_ids, set_up_customer, [
     :shared("/parties/*"),  // Who takes part and their conditions are no secret.
 
-    // Any party can be named, offered a collection or given a permission.
+    // Any party can be named, offered a collection, given a permission or decided about.
     :shared_input("PUT /items/:id/concerns", ""),  // The test has no name for a list's items.
     :shared_input("POST /collections/:id/transfers", "recipient_id"),
     :shared_input("POST /items/:id/permissions", "user_id"),
+    :shared_input("PUT /collections/:id/standing-decisions", "user_id"),
 
     // Whoever has been told an item's id may ask to use it, or claim it.
     :shared_input("POST /items/:id/uses", "id"),

@@ -1,5 +1,5 @@
 // Steps that the tests share. They run the real server beside an empty database.
-import json
+import json { Json }
 import keys { FakeKeys }
 import sql
 import server/db { Schema }
@@ -25,6 +25,7 @@ pub fn with_distinct_ids(scene: fn()) {
     "alter sequence item_use_id_seq restart 13000",
     "alter sequence transfer_id_seq restart 14000",
     "alter sequence claim_id_seq restart 15000",
+    "alter sequence standing_decision_id_seq restart 16000",
   ])
 }
 
@@ -117,6 +118,69 @@ pub fn Actor.status_of(self, use_id: Int) -> Text { @get("/uses/{use_id}").text_
 
 pub fn Actor.decide(self, use_id: Int, decision: Str) -> Reply {
   @put("/uses/{use_id}/decision", json.object().put("decision", decision).finish())
+}
+
+data SentStanding is Json {
+  user_id: Int,
+  purpose: Text,
+  decision: Text,
+  reason: Text?,
+  until: Moment?,
+  reopen: Bool?,
+}
+
+pub fn Actor.try_stand(
+  self,
+  collection: Int,
+  user: Actor,
+  decision: Str,
+  purpose: Str = "research",
+  take reason: Text? = none,
+  until: Moment? = none,
+  reopen: Bool? = none,
+) -> Reply {
+  sent = SentStanding { user_id: user.id, purpose, decision, reason, until, reopen }
+  @put("/collections/{collection}/standing-decisions", json.encode(sent))
+}
+
+// These two return the standing decision's id.
+pub fn Actor.approve_all(
+  self,
+  collection: Int,
+  user: Actor,
+  reason: Text? = none,
+  until: Moment? = none,
+  reopen: Bool? = none,
+) -> Int {
+  @try_stand(collection, user, "approved", "research", reason, until, reopen).int_at("id")
+}
+
+pub fn Actor.refuse_all(
+  self,
+  collection: Int,
+  user: Actor,
+  purpose: Str = "research",
+  reason: Text? = none,
+) -> Int {
+  @try_stand(collection, user, "refused", purpose, reason).int_at("id")
+}
+
+// A standing decision as it's listed, without its id or its date.
+pub data Standing {
+  party_id: Int,
+  user_id: Int,
+  purpose: Text = "research",
+  decision: Text,
+  reason: Text? = none,
+  until: Moment? = none,
+  reopen: Bool = false,
+}
+
+pub Standing is Json
+
+pub fn Actor.standing(self, collection: Int) -> List<Standing> {
+  listed = @get("/collections/{collection}/standing-decisions").json_at("items")
+  json.decode<List<Standing>>(listed)
 }
 
 pub fn Actor.can_open(self, use_id: Int) -> Bool {

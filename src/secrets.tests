@@ -36,8 +36,9 @@ fn assemble() -> Cast {
   expect iwi.accept(giver.offer(collection, iwi)).int_at("handed_over") == 1
   expect iwi.decide(lesson, "approved").text_at("status") == "allowed"
 
-  // The outsiders copy this request. One that they made up would be empty, and get 400.
+  // The outsiders copy these requests. One that they made up would be empty, and get 400.
   iwi.restrict(collection, ["research"], ["Name the iwi."])
+  _ = iwi.refuse_all(collection, user, "commercial", "Not for sale")
 
   (claimant, mistaken) = (enrol("Marae", "community"), enrol("Rūnanga", "community"))
   cast = Cast { iwi, giver, user, claimant, named, mistaken, collection, record, lesson }

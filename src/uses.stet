@@ -236,7 +236,13 @@ fn show_use(me: Party, edit tx: Tx, id: Int) -> UseView {
   views(edit tx, [error.found(tx.find<Use>(seen_by(me), id))])[0]
 }
 
-type Verdict = approved | refused
+pub table Verdict | decision: Decision {
+  approved        | :approved
+  refused         | :refused
+}
+
+pub Verdict is Json
+
 data NewDecision is Json { decision: Verdict }
 
 // A custodian may change its mind at any time, so this also revokes a permission. It may refuse a
@@ -249,21 +255,14 @@ fn decide(me: Party, edit tx: Tx, id: Int, new: NewDecision) -> Outcome {
     fail error.conflict("That use was withdrawn.", code: "withdrawn")
   }
 
-  decision: Decision = match new.decision {
-    :approved => :approved
-    :refused => :refused
-  }
-
-  custodians = conditions.load_custodians_without_terms(edit tx, [wanted.collection_id])
-  own = custodians[wanted.collection_id][me.id].conditions
-  if decision is :approved and own.refused.has(wanted.purpose) {
-    fail error.conflict("Your own conditions refuse that purpose.", code: "against_conditions")
+  if new.decision is :approved {
+    conditions.check_can_approve(me, edit tx, wanted.collection_id, wanted.purpose)
   }
 
   latest_id = find_latest(me, edit tx, record, wanted)
   tx.execute("""
     insert into {access.own_decisions(me, record)} (use_id, party_id, decision)
-    values ({latest_id}, {me.id}, {decision})
+    values ({latest_id}, {me.id}, {new.decision.decision})
     on conflict (use_id, party_id) do update set decision = excluded.decision
     """)
   outcome(me, edit tx, id)

@@ -1,0 +1,93 @@
+// A standing decision is a custodian's word on all of one user's uses of a collection, for one
+// purpose. consent.stet says what it does to a use, and succession.stet what a transfer does to it.
+import error
+import json { Json }
+import sql { Row }
+import time
+import server/db { Page, Tx }
+import server/http
+import server/owned
+import server/row
+import server/verbs { Verbs }
+import ./access { Party }
+import ./collections
+import ./conditions
+import ./consent { Decision, Purpose }
+import ./uses { Note, Verdict }
+
+pub fn add_routes(edit router: http.Router<Text>) {
+  router.change("PUT /collections/:id/standing-decisions", decide)
+  router.query("GET /collections/:id/standing-decisions", list_decisions)
+  router.change("DELETE /standing-decisions/:id", remove)
+}
+
+data NewStanding is Json {
+  user_id: Int,
+  purpose: Purpose,
+  decision: Verdict,
+  reason: Note?,
+  until: time.Timestamp?,  // A Moment can be past the year 9999, which RFC 3339 can't show.
+  reopen: Bool?,
+}
+
+data Saved is Json, Row { id: Int }
+
+fn decide(me: Party, edit tx: Tx, id: Int, new: NewStanding) -> Saved {
+  collection = access.lock_collection(me, edit tx, id)
+  _ = collections.find(me, edit tx, id)
+  user = tx.find<access.Profile>(access.directory(), new.user_id)
+  _ = error.check_field("user_id", user, "isn't a party")
+  error.check(
+    new.decision is :approved or (new.until is none and new.reopen is none),
+    "Only an approval can have until or reopen.",
+  )
+
+  until = new.until.map(sent => sent.moment())
+  if until is some(end) {
+    error.check(end > read_clock(edit tx), "until has to be in the future.")
+  }
+
+  if new.decision is :approved { conditions.check_can_approve(me, edit tx, id, new.purpose) }
+
+  row.required(tx.execute_one<Saved>("""
+    insert into {access.standing_to_change(me, collection)}
+      (collection_id, party_id, user_id, purpose, decision, reason, until, reopen)
+    values ({id}, {me.id}, {new.user_id}, {new.purpose}, {new.decision.decision}, {new.reason},
+      {until}, {new.reopen else false})
+    on conflict (collection_id, user_id, purpose, party_id) do update
+    set decision = excluded.decision, reason = excluded.reason, until = excluded.until,
+      reopen = excluded.reopen, decided_at = excluded.decided_at
+    returning id
+    """))
+}
+
+// An `until` goes by the database's clock, which all copies of the server share. Unlike `now()`,
+// this counts the time that the transaction has waited for its locks.
+fn read_clock(edit tx: Tx) -> Moment { row.required(tx.one<Moment>("select clock_timestamp()")) }
+
+data Listed is Json, Row {
+  id: Int,
+  party_id: Int,
+  user_id: Int,
+  purpose: Purpose,
+  decision: Decision,
+  reason: Text?,
+  until: Moment?,
+  reopen: Bool,
+  decided_at: Moment,
+}
+
+fn list_decisions(me: Party, edit tx: Tx, id: Int, paging: owned.Wanted<100>) -> Page<Listed> {
+  _ = collections.find(me, edit tx, id)
+  tx.page<Listed>(access.held_standing(me).where("collection_id = {id}"), "id", paging.page())
+}
+
+fn remove(me: Party, edit tx: Tx, id: Int) {
+  collection_id = error.found(
+    tx.one<Int>(
+      "select collection_id from {access.held_standing(me)} where id = {id} and party_id = {me.id}"
+    )
+  )
+  collection = access.lock_collection(me, edit tx, collection_id)
+  tx.must_change("delete from {access.standing_to_change(me, collection)} where id = {id}")
+}
