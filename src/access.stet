@@ -13,7 +13,7 @@ import server/row
 import server/row_ids { Id }
 import server/tables
 import server/verbs
-import ./consent { Conditions, Consent, Custodian, Decision, Purpose }
+import ./consent { Conditions, Consent, Custodian, Decision, Purpose, StandingDecision }
 
 // ## Callers
 
@@ -292,7 +292,7 @@ StandingRows is tables.Shared {
   fixed = ["collection_id", "party_id", "user_id", "purpose"]
 }
 
-// Every custodian's, in the collections that the caller holds. This is the only way to a reason.
+// Every custodian's, in the collections that the caller holds.
 pub fn held_standing(me: Party) -> sql.Rows<StandingRows> {
   StandingRows.rows()
     .where("collection_id in (select custody.collection_id from {own_custody(me)})")
@@ -304,6 +304,20 @@ pub fn standing_to_change(
   collection: LockedCollection,
 ) -> sql.Writable<StandingRows, sql.Everyone> {
   StandingRows.rows().restrict_to("party_id = {me.id} and collection_id = {collection.id}")
+}
+
+// What a standing decision is about.
+pub data Subject is Row { collection_id: Int, user_id: Int, purpose: Purpose }
+
+pub data Stood is Row { subject: Subject, party_id: Int, standing: StandingDecision }
+
+// Every standing decision, without its reason. Only show what these say of a use that the caller
+// has reached in another way.
+pub fn standing_decisions() -> sql.Rows<Stood> {
+  """
+    select collection_id, user_id, purpose, party_id, id, decision, until, reopen
+    from {StandingRows.rows()}
+    """
 }
 
 // ## Concerns
@@ -433,6 +447,7 @@ pub data EveryRow {
   items: sql.Writable<Items, sql.Everyone>,
   concerns: sql.Writable<Concern, sql.Everyone>,
   decisions: sql.Writable<UseDecisions, sql.Everyone>,
+  standing: sql.Writable<StandingRows, sql.Everyone>,
   transferred_uses: sql.Writable<TransferredUse, sql.Everyone>,
   uses: sql.Rows<Uses>,
   claims: sql.Rows<Claims>,
@@ -449,6 +464,7 @@ pub fn for_handover() -> EveryRow {
     items: Items.rows(),
     concerns: Concern.rows(),
     decisions: UseDecisions.rows(),
+    standing: StandingRows.rows(),
     transferred_uses: TransferredUse.rows(),
     uses: Uses.rows().read_only(),
     claims: Claims.rows().read_only(),

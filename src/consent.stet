@@ -33,9 +33,13 @@ pub type Decision = approved | refused | granted_before | not_granted_before
 pub Decision is Json
 pub Decision is Row
 
-// The keys of both are parties' ids.
+// A custodian's word on all of one user's uses of a collection, for one purpose.
+pub data StandingDecision is Row { id: Int, decision: Decision, until: Moment?, reopen: Bool }
+
+// The keys of these are parties' ids.
 pub type Custodians = Map<Int, Custodian>
 pub type Decisions = Map<Int, Decision>
+pub type StandingDecisions = Map<Int, StandingDecision>
 
 pub type Consent = allowed | awaiting | refused
 pub Consent is Json

@@ -224,5 +224,14 @@ pub Migrations is db.Schema {
         create index standing_decision_by_collection on standing_decision (collection_id, id)
         """,
     ).block_rollback(),
+
+    // It's deferred because an acceptance deletes a collection's custodians, and inserts the new.
+    db.step(
+      "only_custodians_have_standing_decisions",
+      """
+        alter table standing_decision add constraint only_custodians_have_standing_decisions
+          foreign key (collection_id, party_id) references custody deferrable initially deferred
+        """,
+    ),
   ]
 }

@@ -10,8 +10,9 @@ import server/verbs { Verbs }
 import ./access { Concern, Decided, ItemId, Party, TransferredUse }
 import ./concerns
 import ./conditions
-import ./consent { Decisions, Purpose, Restrictions }
+import ./consent { Decisions, Purpose, Restrictions, StandingDecision }
 import ./placement { Claim, Outcome, Standing }
+import ./standing
 import ./succession { Succession }
 import ./transfers { Transfer }
 import ./uses
@@ -277,6 +278,7 @@ fn move_part(
 
   collection_id = set_apart(edit tx, from_id, item_ids)
   save_custodians(edit tx, collection_id, change)
+  pass_on_standing(edit tx, from_id, collection_id, change)
   pass_on_names(edit tx, change, item_ids)
   reopen_uses(edit tx, transfer.id, change, item_ids)
   collection_id
@@ -320,6 +322,47 @@ fn save_custodians(edit tx: Tx, collection_id: Int, change: Succession) {
   _ = tx.insert_all(custody, change.custodians().map((party_id, custodian) => {
     NewCustody { collection_id, party_id, restrictions: custodian.restrictions }
   }))
+}
+
+data Kept { party_id: Int, standing: StandingDecision }
+
+// Gives a part the standing decisions that the succession makes of its old collection's.
+fn pass_on_standing(edit tx: Tx, from_id: Int, collection_id: Int, change: Succession) {
+  kept = kept_standing(change, standing.load_all(edit tx, [from_id]))
+  if not kept.is_empty() { save_standing(edit tx, collection_id, kept) }
+  if not change.giver_stays {
+    tx.execute("""
+      delete from {access.for_handover().standing}
+      where collection_id = {collection_id} and party_id = {change.giver}
+      """)
+  }
+}
+
+fn kept_standing(change: Succession, before: standing.BySubject) -> List<Kept> {
+  before.values().flat_map(each => {
+    change.standing(each).map((party_id, after) => Kept { party_id, standing: after })
+  })
+}
+
+// The rest of each row is copied from the one that it came from, so no reason has to be loaded. A
+// custodian's decision keeps its id if the collection does.
+fn save_standing(edit tx: Tx, collection_id: Int, kept: [Kept]) {
+  all_standing = access.for_handover().standing
+  tx.execute("""
+    insert into {all_standing}
+      (collection_id, party_id, decision, until, reopen, user_id, purpose, reason, decided_at)
+    select {collection_id}, kept.party_id, kept.decision, standing_decision.until, kept.reopen,
+      standing_decision.user_id, standing_decision.purpose, standing_decision.reason,
+      standing_decision.decided_at
+    from unnest({kept.map(each => each.standing.id)}::bigint[], {kept.map(each => each.party_id)}::bigint[],
+      {kept.map(each => each.standing.decision)}::text[], {kept.map(each => each.standing.reopen)}::boolean[])
+      as kept (id, party_id, decision, reopen)
+    join {all_standing} on standing_decision.id = kept.id
+    order by kept.id, kept.party_id
+    on conflict (collection_id, user_id, purpose, party_id) do update
+    set decision = excluded.decision, reason = excluded.reason, until = excluded.until,
+      reopen = excluded.reopen, decided_at = excluded.decided_at
+    """)
 }
 
 // A new custodian begins by naming the communities that it saw named in the offer.

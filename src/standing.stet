@@ -9,10 +9,10 @@ import server/http
 import server/owned
 import server/row
 import server/verbs { Verbs }
-import ./access { Party }
+import ./access { Party, Stood, Subject }
 import ./collections
 import ./conditions
-import ./consent { Decision, Purpose }
+import ./consent { Decision, Purpose, StandingDecisions }
 import ./uses { Note, Verdict }
 
 pub fn add_routes(edit router: http.Router<Text>) {
@@ -90,4 +90,25 @@ fn remove(me: Party, edit tx: Tx, id: Int) {
   )
   collection = access.lock_collection(me, edit tx, collection_id)
   tx.must_change("delete from {access.standing_to_change(me, collection)} where id = {id}")
+}
+
+// ## Loading them
+
+// A subject that nobody has decided on is left out.
+pub type BySubject = Map<Subject, StandingDecisions>
+
+pub fn load_all(edit tx: Tx, collection_ids: [Int]) -> BySubject {
+  by_subject(tx.all<Stood>("""
+    select * from {access.standing_decisions()} stood
+    where collection_id = any({collection_ids}) order by id
+    """))
+}
+
+fn by_subject(rows: [Stood]) -> BySubject {
+  var found = BySubject()
+  for each in rows {
+    found.get_or_insert(each.subject, Map()).put(each.party_id, each.standing)
+  }
+
+  found
 }

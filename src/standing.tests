@@ -1,7 +1,7 @@
 import keys
 import time
-import server/scenarios { wait }
-import ./scene { Actor, Standing, enrol, test_keys, with_server }
+import server/scenarios { Reply, wait }
+import ./scene { Actor, Standing, breaks, enrol, execute, test_keys, with_server }
 
 with scenarios
 with Keys, keys.KeyChecks = test_keys()
@@ -111,5 +111,164 @@ test "the list of standing decisions is paged" {
     first = iwi.get(path)
     expect first.int_at("items.size") == 100
     expect iwi.get("{path}?after={first.text_at("next")}").int_at("items.size") == 5
+  })
+}
+
+// ## Transfers
+
+fn three_parties() -> (Actor, Actor, Actor) {
+  (enrol("Archive", "institution"), enrol("Iwi", "community"), enrol("Hapū", "community"))
+}
+
+// Names these communities for the records, and has the first accept them.
+fn Actor.give(self, records: [Str], named: [Actor]) -> Reply {
+  for record in records { @name(record, named.map(each => each.id)) }
+  accepted = named[0].accept(@offer(@collection_of(records[0]), named[0]))
+  expect accepted.status() == 200
+  accepted
+}
+
+test "a recipient inherits standing decisions, and passes them on unchanged" {
+  with_server(() => {
+    (archive, iwi, hapu) = three_parties()
+    (tom, tapes, end) = (enrol("Tom", "user"), archive.start_collection("Tapes"), Clock.now() + 24h)
+    hui = archive.add_recording(tapes, "Hui")
+    approval = archive.approve_all(tapes, tom, reason: "A thesis", until: end, reopen: true)
+    _ = archive.refuse_all(tapes, tom, "teaching", "A dispute")
+    path = "/collections/{tapes}/standing-decisions"
+    decided_at = archive.get(path).text_at("items.0.decided_at")
+
+    for (giver, recipient) in [(archive, copy iwi), (iwi, hapu)] {
+      _ = giver.give([hui], [recipient])
+      granted = Standing { party_id: recipient.id, user_id: tom.id, decision: "granted_before" }
+      expect recipient.standing(tapes) == [
+        Standing { ..copy granted, reason: "A thesis", until: end },
+        Standing {
+          ..copy granted,
+          purpose: "teaching",
+          decision: "not_granted_before",
+          reason: "A dispute",
+        },
+      ]
+      expect recipient.get(path).text_at("items.0.decided_at") == decided_at
+      expect giver.get(path).status() == 404
+      expect giver.delete("/standing-decisions/{approval}").status() == 404
+    }
+  })
+}
+
+test "each custodian keeps its standing decisions on each part that it holds, to change separately" {
+  with_server(() => {
+    (archive, iwi, hapu) = three_parties()
+    (tom, tapes) = (enrol("Tom", "user"), archive.start_collection("Tapes"))
+    (hui, haka) = (archive.add_recording(tapes, "Hui"), archive.add_recording(tapes, "Haka"))
+    birds = archive.add_recording(tapes, "Birds")
+    words = archive.add_transcript(archive.start_collection("Papers"), "Words", haka)
+    id = archive.approve_all(tapes, tom, reopen: true)
+    archive.name(hui, [iwi.id, hapu.id])
+    _ = archive.give([haka], [iwi])
+
+    own = Standing { party_id: archive.id, user_id: tom.id, decision: "approved", reopen: true }
+    inherited = Standing { party_id: iwi.id, user_id: tom.id, decision: "granted_before" }
+    shared = iwi.collection_of(hui)
+    expect archive.collection_of(birds) == tapes and archive.standing(tapes) == [copy own]
+    expect iwi.standing(shared) == [copy own, copy inherited]
+    expect iwi.standing(iwi.collection_of(haka)) == [copy inherited]
+    expect iwi.standing(iwi.collection_of(words)) == []
+
+    expect archive.delete("/standing-decisions/{id}").status() == 204
+    _ = iwi.refuse_all(iwi.collection_of(haka), tom)
+    expect archive.standing(tapes) == [] and iwi.standing(shared) == [own, inherited]
+  })
+}
+
+test "a fellow custodian's standing decision is untouched by a transfer, whole or divided" {
+  is_divided = each(false, true)
+  with_server(() => {
+    (archive, iwi, hapu) = three_parties()
+    (tom, tapes) = (enrol("Tom", "user"), archive.start_collection("Tapes"))
+    (hui, haka) = (archive.add_recording(tapes, "Hui"), archive.add_recording(tapes, "Haka"))
+    _ = archive.give([hui, haka], [iwi, hapu])
+    id = iwi.approve_all(tapes, tom, reason: "A thesis", reopen: true)
+    before = iwi.standing(tapes)
+    if is_divided { archive.name(haka, [iwi.id]) }
+    _ = archive.give([hui], [hapu, iwi])
+
+    expect (iwi.collection_of(hui) != tapes) == is_divided
+    for record in [hui, haka] { expect iwi.standing(iwi.collection_of(record)) == before }
+    expect iwi.delete("/standing-decisions/{id}").status() == 204
+  })
+}
+
+// `early` and `late` are approvals that end, and `withheld` is a refusal that was inherited.
+type Word = nothing | approval | late | early | withheld | refusal
+
+test "a recipient that already held the part keeps the stricter of two standing decisions" {
+  with_server(() => {
+    (_, iwi, hapu) = three_parties()
+    tapes = hapu.start_collection("Tapes")
+    hui = hapu.add_recording(tapes, "Hui")
+    _ = hapu.give([hui], [iwi, hapu])
+
+    now = Clock.now()
+    var expected = List<Standing>()
+    for given in Word.all {
+      for own in Word.all {
+        user = enrol("{given.name} {own.name}", "user")
+        hapu.say(given, tapes, user, now)
+        iwi.say(own, tapes, user, now)
+
+        // The words are in order of strictness, but the giver's refusal is only inherited.
+        theirs = if given is :refusal { Word.withheld } else { given }
+        (kept, by) = if Int(theirs) > Int(own) { (theirs, hapu.id) } else { (own, iwi.id) }
+        if kept is :nothing { continue }
+        expected.push(Standing {
+          party_id: iwi.id,
+          user_id: user.id,
+          decision: match kept {
+            :refusal => "refused"
+            :withheld => "not_granted_before"
+            else => "granted_before"
+          },
+          reason: "By {by}",
+          until: kept.until(now),
+        })
+      }
+    }
+
+    _ = hapu.give([hui], [iwi])
+    expect iwi.standing(tapes).sorted_by(each => each.user_id) == expected
+  })
+}
+
+fn Word.until(self, now: Moment) -> Moment? {
+  match self {
+    :early => now + 1h
+    :late => now + 2h
+    else => none
+  }
+}
+
+fn Actor.say(self, word: Word, collection: Int, user: Actor, now: Moment) {
+  if word is :nothing { return }
+  if word is not (:withheld | :refusal) {
+    _ = @approve_all(collection, user, "By {@id}", word.until(now), reopen: true)
+    return
+  }
+
+  id = @refuse_all(collection, user, reason: "By {@id}")
+  if word is :withheld {
+    execute("update standing_decision set decision = 'not_granted_before' where id = {id}")
+  }
+}
+
+test "the database refuses a standing decision by anyone but a custodian" {
+  with_server(() => {
+    (iwi, tom, tapes) = set_up()
+    _ = iwi.refuse_all(tapes, tom)
+    expect breaks(
+      "only_custodians_have_standing_decisions",
+      "update standing_decision set party_id = {tom.id}",
+    )
   })
 }

@@ -1,6 +1,9 @@
 // What a community inherits when it takes over from a custodian. The giver may leave, so whatever
 // the giver was holding back, the community goes on holding back until it decides otherwise.
-import ./consent { Conditions, Custodian, Custodians, Decision, Decisions, Purpose, Restrictions }
+import ./consent {
+  Conditions, Custodian, Custodians, Decision, Decisions, Purpose, Restrictions, StandingDecision,
+  StandingDecisions,
+}
 
 // A change of one collection's custodians. The recipient may already be one of them.
 pub data Succession {
@@ -76,6 +79,54 @@ pub fn Succession.custodians(self) -> Custodians {
   var after = copy @before
   if not @giver_stays { _ = after.swap_remove(@giver) }
   after.put(@recipient, inherit(@heir(), @before[@giver]))
+  after
+}
+
+table inherited(decision: Decision) -> Decision {
+  :approved or :granted_before    => :granted_before
+  :refused or :not_granted_before => :not_granted_before
+}
+
+fn passed_on(standing: StandingDecision) -> StandingDecision {
+  StandingDecision { ..standing, decision: inherited(standing.decision), reopen: false }
+}
+
+table strictness(decision: Decision) -> Int {
+  :refused                     => 2
+  :not_granted_before          => 1
+  :approved or :granted_before => 0
+}
+
+fn is_stricter(one: StandingDecision, other: StandingDecision) -> Bool {
+  if strictness(one.decision) != strictness(other.decision) {
+    return strictness(one.decision) > strictness(other.decision)
+  }
+
+  end = one.until else return false
+  other_end = other.until else return true
+  end < other_end
+}
+
+fn Succession.inherited_standing(self, standing: StandingDecisions) -> StandingDecision? {
+  given = standing.get(@giver).map(each => passed_on(each))
+  if not @before.has(@recipient) { return given }
+  var own = standing.get(@recipient) else return given
+
+  // Its approval needed the giver's beside it, and would be enough alone once the giver had left.
+  if own.decision is :approved { own = passed_on(own) }
+  if given is some(theirs) and is_stricter(theirs, own) { theirs } else { own }
+}
+
+// Returns the standing decisions that a part has afterward, about one user and purpose. Each has
+// the id of the one that it came from.
+pub fn Succession.standing(self, standing: StandingDecisions) -> StandingDecisions {
+  var after = copy standing
+  if not @giver_stays { _ = after.swap_remove(@giver) }
+  match @inherited_standing(standing) {
+    some(kept) => after.put(@recipient, kept)
+    none => _ = after.swap_remove(@recipient)
+  }
+
   after
 }
 
