@@ -59,6 +59,7 @@
 - An unknown user, an `until` that has come, or `until` or `reopen` on a refusal gets 400, even if `reopen` is false. A null counts as left out. Approving a purpose that the caller's conditions refuse gets 409 `against_conditions`.
 - Replacing a decision keeps its id and nothing else, so an `until` or a `reason` that's left out is gone.
 - Under its own standing refusal, a custodian that approves a use or enters a permission gets 409 `against_standing_decision`, ahead of any other 409.
+- A user isn't shown a standing decision, but can tell from its answers which of the items that it asks for are covered, and so that they're kept together.
 - Any party can be the user. A refusal doesn't stop a fellow custodian from reading what it holds.
 
 **Transfers**

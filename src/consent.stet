@@ -41,6 +41,29 @@ pub type Custodians = Map<Int, Custodian>
 pub type Decisions = Map<Int, Decision>
 pub type StandingDecisions = Map<Int, StandingDecision>
 
+// The standing decisions about one use's user and purpose, and the moment at which it's judged.
+// `on_item` are those in its item's collection, and `on_record` those in the collection of the
+// record that the item is, or belongs to.
+pub data Covers { on_item: StandingDecisions, on_record: StandingDecisions, now: Moment }
+
+// One custodian's part of those.
+pub data Cover { on_item: StandingDecision?, on_record: StandingDecision?, now: Moment }
+
+pub fn Covers.by(self, id: Int) -> Cover {
+  Cover { on_item: @on_item.get(id), on_record: @on_record.get(id), now: @now }
+}
+
+// Only a "no" reaches from a record to its transcripts and descriptions in other collections.
+fn Cover.objects(self, objection: Decision) -> Bool {
+  @on_item?.decision == some(objection) or @on_record?.decision == some(objection)
+}
+
+pub fn Cover.until(self) -> Moment? { (try @on_item).until }
+
+fn Cover.has_ended(self) -> Bool { @until() is some(end) and end <= @now }
+fn Cover.approves(self) -> Bool { @on_item?.decision is some(:approved) }
+fn Cover.reopens(self) -> Bool { @approves() and @on_item?.reopen is some(true) }
+
 pub type Consent = allowed | awaiting | refused
 pub Consent is Json
 pub Consent is Row
@@ -70,82 +93,121 @@ pub fn Custodian.allows_without_asking(self, purpose: Purpose) -> Bool {
     and not @restrictions.ask_first.has(purpose)
 }
 
-pub fn Custodian.consent(self, purpose: Purpose, decision: Decision?) -> Consent {
-  // A custodian's "no" always stands, whether it's in its conditions or about this use.
-  claim (result is :refused) == (@conditions.refused.has(purpose) or decision is some(:refused))
+pub fn Custodian.consent(self, purpose: Purpose, decision: Decision?, cover: Cover) -> Consent {
+  spec on_item = cover.on_item?.decision
+  spec on_record = cover.on_record?.decision
+  spec is_approved = decision is some(:approved) or on_item is some(:approved)
 
-  // Only its own "yes" counts, and never that of an earlier custodian.
-  claim if result is :allowed {
-    decision is some(:approved) or @conditions.allowed.has(purpose)
-  }
+  // A custodian's "no" always stands, whether it's in its conditions, about this use or standing.
+  claim (result is :refused)
+    == (@conditions.refused.has(purpose)
+      or decision is some(:refused)
+      or on_item is some(:refused)
+      or on_record is some(:refused))
+
+  // Only its own "yes" counts, and never that of an earlier custodian or for another collection.
+  claim if result is :allowed { is_approved or @conditions.allowed.has(purpose) }
 
   claim if decision is some(:approved) { result is not :awaiting }
-  claim if decision is some(:not_granted_before) { result is not :allowed }
+
+  // What an earlier custodian held back is only opened on purpose.
+  claim if decision is some(:not_granted_before)
+      or on_item is some(:not_granted_before)
+      or on_record is some(:not_granted_before) {
+    result is not :allowed
+      or decision is some(:approved)
+      or (cover.on_item is some(own) and own.decision is :approved and own.reopen)
+  }
 
   // Once an inherited grant is out of the way, `ask_first` leaves nothing but its own approval.
   claim if result is :allowed and @restrictions.ask_first.has(purpose) {
-    decision is some(:approved | :granted_before)
+    is_approved or decision is some(:granted_before)
   }
 
   // A request that nobody has looked at gets through just where the custodian said that it may.
-  claim if decision is none and result is not :refused {
+  claim if decision is none
+      and on_item is none
+      and on_record is not some(:not_granted_before)
+      and result is not :refused {
     (result is :allowed)
       == (@conditions.allowed.has(purpose) and not @restrictions.ask_first.has(purpose))
   }
 
-  if @conditions.refused.has(purpose) { return :refused }
-  match decision {
-    some(:approved) => :allowed
-    some(:refused) => :refused
-    some(:granted_before) => if @conditions.allowed.has(purpose) { :allowed } else { :awaiting }
-    some(:not_granted_before) => :awaiting
-    none => if @allows_without_asking(purpose) { :allowed } else { :awaiting }
+  if @conditions.refused.has(purpose) or decision is some(:refused) or cover.objects(:refused) {
+    return :refused
   }
+
+  if decision is some(:approved) { return :allowed }
+  if cover.has_ended() { return :awaiting }
+
+  is_withheld = decision is some(:not_granted_before) or cover.objects(:not_granted_before)
+  if is_withheld and not cover.reopens() { return :awaiting }
+  if cover.approves() { return :allowed }
+  if decision is some(:granted_before) and @conditions.allowed.has(purpose) { return :allowed }
+  if @allows_without_asking(purpose) { :allowed } else { :awaiting }
 }
 
-// Consent turns on the decision and on three facts about the purpose, and on nothing else. So a
-// test of each combination of those shows that the list of awaiting uses, which is in SQL, follows
-// it.
+// Consent turns on the decision, three facts about the purpose and four about the cover, and on
+// nothing else. So a test of each combination of those shows that the list of awaiting uses, which
+// is in SQL, follows it.
 pub proof fn consent_has_few_cases(
   one: Custodian,
   purpose: Purpose,
   other: Custodian,
   other_purpose: Purpose,
   decision: Decision?,
+  cover: Cover,
+  other_cover: Cover,
 ) {
   require one.conditions.allowed.has(purpose) == other.conditions.allowed.has(other_purpose)
   require one.conditions.refused.has(purpose) == other.conditions.refused.has(other_purpose)
   require one.restrictions.ask_first.has(purpose) == other.restrictions.ask_first.has(other_purpose)
+  require cover.on_item?.decision == other_cover.on_item?.decision
+  require cover.on_record?.decision == other_cover.on_record?.decision
+  require cover.has_ended() == other_cover.has_ended()
+  require cover.reopens() == other_cover.reopens()
 
-  claim one.consent(purpose, decision) == other.consent(other_purpose, decision)
+  claim one.consent(purpose, decision, cover) == other.consent(other_purpose, decision, other_cover)
 }
 
-// Pausing an inherited use makes it await the custodian. It never opens a use, whatever `ask_first`
-// later has, and taking the purpose out again puts the use back as it was.
-pub proof fn pausing_never_widens(custodian: Custodian, purpose: Purpose) {
-  claim custodian.consent(purpose, none)
+// Pausing an inherited use makes it await the custodian, unless that has a standing approval. It
+// never opens a use, whatever `ask_first` later has, and taking the purpose out again puts the use
+// back as it was.
+pub proof fn pausing_never_widens(custodian: Custodian, purpose: Purpose, cover: Cover) {
+  claim custodian.consent(purpose, none, cover)
     == if custodian.restrictions.ask_first.has(purpose)
-        and not custodian.conditions.refused.has(purpose) {
+        and custodian.consent(purpose, :granted_before, cover) is not :refused
+        and cover.on_item?.decision is not some(:approved) {
           :awaiting
         } else {
-          custodian.consent(purpose, :granted_before)
+          custodian.consent(purpose, :granted_before, cover)
         }
 }
 
 // What an item's custodians say together.
-pub fn joint(custodians: Custodians, purpose: Purpose, decisions: Decisions) -> Consent {
+pub fn joint(
+  custodians: Custodians,
+  purpose: Purpose,
+  decisions: Decisions,
+  covers: Covers,
+) -> Consent {
   claim (result is :allowed)
     == (custodians.size > 0 and every id, custodian in custodians {
-      custodian.consent(purpose, decisions.get(id)) is :allowed
+      custodian.consent(purpose, decisions.get(id), covers.by(id)) is :allowed
     })
 
-  claim (result is :refused)
-    == any id, custodian in custodians { custodian.consent(purpose, decisions.get(id)) is :refused }
+  claim (result is :refused) == any id, custodian in custodians {
+    custodian.consent(purpose, decisions.get(id), covers.by(id)) is :refused
+  }
 
-  if custodians.any((id, each) => each.consent(purpose, decisions.get(id)) is :refused) {
+  if custodians.any(
+    (id, each) => each.consent(purpose, decisions.get(id), covers.by(id)) is :refused
+  ) {
     return :refused
   }
 
-  is_unanimous = custodians.all((id, each) => each.consent(purpose, decisions.get(id)) is :allowed)
+  is_unanimous = custodians.all(
+    (id, each) => each.consent(purpose, decisions.get(id), covers.by(id)) is :allowed
+  )
   if is_unanimous and not custodians.is_empty() { :allowed } else { :awaiting }
 }

@@ -7,10 +7,10 @@ import server/db { Tx }
 import server/http
 import server/row
 import server/verbs { Verbs }
-import ./access { Concern, Decided, ItemId, Party, TransferredUse }
+import ./access { Concern, Decided, ItemId, Party, Subject, TransferredUse }
 import ./concerns
 import ./conditions
-import ./consent { Decisions, Purpose, Restrictions, StandingDecision }
+import ./consent { Covers, Decisions, Purpose, Restrictions, StandingDecision }
 import ./placement { Claim, Outcome, Standing }
 import ./standing
 import ./succession { Succession }
@@ -36,7 +36,7 @@ data Accepted is Json {
 
 fn accept(me: Party, edit tx: Tx, id: Int) -> Accepted {
   // Only the recipient of an open offer moves anything, and only the items that were placed so.
-  claim before move_part(_, transfer, from_id, item_ids, giver_stays) {
+  claim before move_part(_, transfer, from_id, item_ids, giver_stays, _) {
     transfer.recipient_id == me.id
       and transfer.state is :open
       and any place_records(_, _, asked, _) returned placed {
@@ -87,10 +87,12 @@ fn accept(me: Party, edit tx: Tx, id: Int) -> Accepted {
       """)
   }
 
+  outset = read_outset(edit tx, placed)
+
   // If nothing of a collection stays behind, the last part to move keeps its id. That's the shared
   // part, since the giver still holds it.
-  handed_over_in = move_parts(edit tx, transfer, placed, :handed_over)
-  shared_in = move_parts(edit tx, transfer, placed, :shared)
+  handed_over_in = move_parts(edit tx, transfer, placed, :handed_over, outset)
+  shared_in = move_parts(edit tx, transfer, placed, :shared, outset)
   if not is_carried_out(edit tx, transfer) { panic("an acceptance left rows as they were") }
 
   Accepted {
@@ -200,20 +202,48 @@ fn load_claims(edit tx: Tx, record_ids: [ItemId]) -> Map<ItemId, List<Claim>> {
 
 // ## Moving them
 
+// What covers each use before any part has moved. A record's part may move ahead of its
+// transcript's, and leave the giver with no standing refusal for the transcript's uses to go by.
+data Outset { collection_ids: Map<ItemId, Int>, stood: standing.BySubject, now: Moment }
+
+fn read_outset(edit tx: Tx, placed: [Placed]) -> Outset {
+  Outset {
+    collection_ids: Map.of(placed, item => (item.id, item.collection_id)),
+    stood: standing.load_all(edit tx, Set.of(placed.map(item => item.collection_id)).keys()),
+    now: standing.read_clock(edit tx),
+  }
+}
+
+fn Outset.covers(self, each: Use) -> Covers {
+  subject = Subject {
+    collection_id: @collection_ids[each.item_id],
+    user_id: each.user_id,
+    purpose: each.purpose,
+  }
+
+  standing.covers(@stood, subject, @collection_ids[each.record_id], @now)
+}
+
 spec fn Placed.is_in_part(self, from_id: Int, giver_stays: Bool) -> Bool {
   @collection_id == from_id
     and if giver_stays { @outcome is :shared } else { @outcome is :handed_over }
 }
 
 spec fn was_moved(item: Placed) -> Bool {
-  any move_part(_, _, from_id, item_ids, giver_stays) returned _ {
+  any move_part(_, _, from_id, item_ids, giver_stays, _) returned _ {
     item_ids.has(item.id) and item.is_in_part(from_id, giver_stays)
   }
 }
 
 // A part is the items of one collection that end the same way. This moves each part that has this
 // outcome, and returns the collections that they end in.
-fn move_parts(edit tx: Tx, transfer: Transfer, placed: [Placed], outcome: Outcome) -> List<Int> {
+fn move_parts(
+  edit tx: Tx,
+  transfer: Transfer,
+  placed: [Placed],
+  outcome: Outcome,
+  outset: Outset,
+) -> List<Int> {
   require outcome.moves
   claim if succeeds {
     every item in placed {
@@ -235,7 +265,7 @@ fn move_parts(edit tx: Tx, transfer: Transfer, placed: [Placed], outcome: Outcom
     }
 
     item_ids = items.map(item => item.id)
-    collection_ids.push(move_part(edit tx, transfer, from_id, item_ids, outcome is :shared))
+    collection_ids.push(move_part(edit tx, transfer, from_id, item_ids, outcome is :shared, outset))
   }
 
   collection_ids
@@ -248,6 +278,7 @@ fn move_part(
   from_id: Int,
   item_ids: [ItemId],
   giver_stays: Bool,
+  outset: Outset,
 ) -> Int {
   // One succession gives both the custodians and the decisions. It's between the offer's parties,
   // and starts from those who held these items.
@@ -260,7 +291,7 @@ fn move_part(
           identical(loaded.get(from_id), some(change.before))
         })
         and conditions.of_party(_, transfer.recipient_id) returned change.recipient_conditions
-        and (any reopen_uses(_, _, same, ids) returned _ {
+        and (any reopen_uses(_, _, same, ids, _) returned _ {
           identical(same, change) and ids == item_ids
         })
     }
@@ -280,7 +311,7 @@ fn move_part(
   save_custodians(edit tx, collection_id, change)
   pass_on_standing(edit tx, from_id, collection_id, change)
   pass_on_names(edit tx, change, item_ids)
-  reopen_uses(edit tx, transfer.id, change, item_ids)
+  reopen_uses(edit tx, transfer.id, change, item_ids, outset)
   collection_id
 }
 
@@ -383,17 +414,31 @@ fn pass_on_names(edit tx: Tx, change: Succession, item_ids: [ItemId]) {
   }
 }
 
-data Use is Row { id: Int, purpose: Purpose, is_live: Bool }
+data Use is Row {
+  id: Int,
+  item_id: ItemId,
+  record_id: ItemId,
+  user_id: Int,
+  purpose: Purpose,
+  is_live: Bool,
+}
 
 // Withdrawn uses get new decisions too, since asking again revives their refusals.
 fn load_uses(edit tx: Tx, item_ids: [ItemId]) -> List<Use> {
   tx.all<Use>("""
-    select id, purpose, state = 'live' as is_live from {access.for_handover().uses}
+    select item_use.id, item_id, record_id, user_id, purpose, state = 'live' as is_live
+    from {access.for_handover().uses} join {access.places()} place on place.id = item_use.item_id
     where item_id = any({item_ids}::uuid[]) and state <> 'replaced'
     """)
 }
 
-fn reopen_uses(edit tx: Tx, transfer_id: Int, change: Succession, item_ids: [ItemId]) {
+fn reopen_uses(
+  edit tx: Tx,
+  transfer_id: Int,
+  change: Succession,
+  item_ids: [ItemId],
+  outset: Outset,
+) {
   // What's saved for each of these items' uses is just what the succession makes of its decisions.
   claim if succeeds {
     any load_uses(_, ids) returned found {
@@ -401,7 +446,7 @@ fn reopen_uses(edit tx: Tx, transfer_id: Int, change: Succession, item_ids: [Ite
         (every each in found { use_ids.has(each.id) })
           and any Tx.insert_all<access.UseDecisions, sql.Everyone, Decided>(
             _, _, items, _,
-          ) returned _ { items == inherited_decisions(change, found, before) }
+          ) returned _ { items == inherited_decisions(change, found, before, outset) }
       }
     }
   }
@@ -412,8 +457,8 @@ fn reopen_uses(edit tx: Tx, transfer_id: Int, change: Succession, item_ids: [Ite
 
   every_row = access.for_handover()
   tx.execute("delete from {every_row.decisions} where use_id = any({use_ids})")
-  _ = tx.insert_all(every_row.decisions, inherited_decisions(change, found, before))
-  _ = tx.insert_all(every_row.transferred_uses, report(transfer_id, change, found, before))
+  _ = tx.insert_all(every_row.decisions, inherited_decisions(change, found, before, outset))
+  _ = tx.insert_all(every_row.transferred_uses, report(transfer_id, change, found, before, outset))
 }
 
 // The keys of `before` are uses' ids.
@@ -421,9 +466,14 @@ fn inherited_decisions(
   change: Succession,
   found: [Use],
   before: Map<Int, Decisions>,
+  outset: Outset,
 ) -> List<Decided> {
   claim every each in found {
-    every party_id, decision in change.decisions(each.purpose, before[each.id]) {
+    every party_id, decision in change.decisions(
+      each.purpose,
+      before[each.id],
+      outset.covers(each),
+    ) {
       result.has(Decided { use_id: each.id, party_id, decision })
     }
   }
@@ -431,13 +481,13 @@ fn inherited_decisions(
   claim every saved in result {
     any each in found {
       each.id == saved.use_id
-        and change.decisions(each.purpose, before[each.id]).get(saved.party_id)
+        and change.decisions(each.purpose, before[each.id], outset.covers(each)).get(saved.party_id)
           == some(saved.decision)
     }
   }
 
   found.flat_map(each => {
-    after = change.decisions(each.purpose, before[each.id])
+    after = change.decisions(each.purpose, before[each.id], outset.covers(each))
     after.map((party_id, decision) => Decided { use_id: each.id, party_id, decision })
   })
 }
@@ -448,15 +498,21 @@ fn report(
   change: Succession,
   found: [Use],
   before: Map<Int, Decisions>,
+  outset: Outset,
 ) -> List<TransferredUse> {
   recipient = change.custodians()[change.recipient]
   found.filter(each => each.is_live).map(each => {
-    after = change.decisions(each.purpose, before[each.id])
+    covers = outset.covers(each)
+    after = change.decisions(each.purpose, before[each.id], covers)
     TransferredUse {
       transfer_id,
       use_id: each.id,
-      was_allowed: consent.joint(change.before, each.purpose, before[each.id]) is :allowed,
-      consent: recipient.consent(each.purpose, after.get(change.recipient)),
+      was_allowed: consent.joint(change.before, each.purpose, before[each.id], covers) is :allowed,
+      consent: recipient.consent(
+        each.purpose,
+        after.get(change.recipient),
+        change.covers(covers).by(change.recipient),
+      ),
     }
   })
 }

@@ -97,7 +97,7 @@ fn set_up_customer(name: Str) -> Customer {
   _ = archive.post("/items/{records[2]}/permissions", permission.finish())
   _ = iwi.try_claim(records[1])
   _ = archive.approve_all(tapes, user, "{name} project", Clock.now() + 24h, reopen: true)
-  _ = archive.refuse_all(tapes, user, "teaching", "{name} dispute")
+  _ = archive.refuse_all(tapes, iwi, "teaching", "{name} dispute")
 
   archive.name(records[0], [iwi.id])
   _ = iwi.accept(archive.offer(tapes, iwi))

@@ -38,7 +38,9 @@ fn assemble() -> Cast {
 
   // The outsiders copy these requests. One that they made up would be empty, and get 400.
   iwi.restrict(collection, ["research"], ["Name the iwi."])
-  _ = iwi.refuse_all(collection, user, "commercial", "Not for sale")
+
+  // This isn't about an outsider, whose own requests would rightly show which items it covers.
+  _ = iwi.refuse_all(collection, enrol("Studio", "user"), "commercial", "Not for sale")
 
   (claimant, mistaken) = (enrol("Marae", "community"), enrol("Rūnanga", "community"))
   cast = Cast { iwi, giver, user, claimant, named, mistaken, collection, record, lesson }

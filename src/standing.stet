@@ -9,10 +9,10 @@ import server/http
 import server/owned
 import server/row
 import server/verbs { Verbs }
-import ./access { Party, Stood, Subject }
+import ./access { ItemId, LockedRecord, Party, Stood, Subject }
 import ./collections
 import ./conditions
-import ./consent { Decision, Purpose, StandingDecisions }
+import ./consent { Covers, Decision, Purpose, StandingDecisions }
 import ./uses { Note, Verdict }
 
 pub fn add_routes(edit router: http.Router<Text>) {
@@ -63,7 +63,9 @@ fn decide(me: Party, edit tx: Tx, id: Int, new: NewStanding) -> Saved {
 
 // An `until` goes by the database's clock, which all copies of the server share. Unlike `now()`,
 // this counts the time that the transaction has waited for its locks.
-fn read_clock(edit tx: Tx) -> Moment { row.required(tx.one<Moment>("select clock_timestamp()")) }
+pub fn read_clock(edit tx: Tx) -> Moment {
+  row.required(tx.one<Moment>("select clock_timestamp()"))
+}
 
 data Listed is Json, Row {
   id: Int,
@@ -92,10 +94,42 @@ fn remove(me: Party, edit tx: Tx, id: Int) {
   tx.must_change("delete from {access.standing_to_change(me, collection)} where id = {id}")
 }
 
+// A standing refusal would override the approval, so its custodian has to remove that first.
+pub fn check_not_refused(
+  me: Party,
+  edit tx: Tx,
+  record: LockedRecord,
+  item_id: ItemId,
+  user_id: Int,
+  purpose: Purpose,
+) {
+  refusals = tx.all<Int>("""
+    select id from {access.standing_decisions()} stood
+    where party_id = {me.id} and user_id = {user_id} and purpose = {purpose} and decision = 'refused'
+      and collection_id in (
+        select place.collection_id from {access.places()} place where place.id in ({item_id}, {record.id}))
+    """)
+  if not refusals.is_empty() {
+    fail error.conflict(
+      "Your own standing decision refuses that use.",
+      code: "against_standing_decision",
+    )
+  }
+}
+
 // ## Loading them
 
 // A subject that nobody has decided on is left out.
 pub type BySubject = Map<Subject, StandingDecisions>
+
+pub fn load(edit tx: Tx, subjects: [Subject]) -> BySubject {
+  by_subject(tx.all<Stood>("""
+    select * from {access.standing_decisions()} stood
+    where (collection_id, user_id, purpose) in (select * from unnest(
+      {subjects.map(each => each.collection_id)}::bigint[], {subjects.map(each => each.user_id)}::bigint[],
+      {subjects.map(each => each.purpose)}::text[]))
+    """))
+}
 
 pub fn load_all(edit tx: Tx, collection_ids: [Int]) -> BySubject {
   by_subject(tx.all<Stood>("""
@@ -111,4 +145,18 @@ fn by_subject(rows: [Stood]) -> BySubject {
   }
 
   found
+}
+
+// `subject` is a use's user and purpose, in its item's collection.
+pub fn covers(
+  loaded: BySubject,
+  subject: Subject,
+  record_collection_id: Int,
+  now: Moment,
+) -> Covers {
+  Covers {
+    on_item: loaded.get(subject) else Map(),
+    on_record: loaded.get(Subject { ..subject, collection_id: record_collection_id }) else Map(),
+    now,
+  }
 }

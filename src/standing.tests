@@ -32,6 +32,7 @@ test "a standing decision replaces the caller's earlier one, until it's removed"
     ]
 
     wait(1h)
+    expect iwi.try_stand(tapes, tom, "approved", until: Clock.now() - 1s).status() == 400
     expect iwi.refuse_all(tapes, tom) == first
     expect iwi.standing(tapes) == [copy barred, Standing { ..copy barred, purpose: "teaching" }]
     decided_at = iwi.get("/collections/{tapes}/standing-decisions").text_at("items.0.decided_at")
@@ -111,6 +112,101 @@ test "the list of standing decisions is paged" {
     first = iwi.get(path)
     expect first.int_at("items.size") == 100
     expect iwi.get("{path}?after={first.text_at("next")}").int_at("items.size") == 5
+  })
+}
+
+// ## What they cover
+
+data Numbered is Json { id: Int }
+data NumberedPage is Json { items: List<Numbered>, next: Text? }
+
+// Returns the ids of the uses that await this custodian, from every page.
+fn Actor.awaiting(self) -> List<Int> {
+  var ids = List<Int>(), after = ""
+  loop {
+    page = json.decode<NumberedPage>(@get("/uses?awaiting=true&after={after}").body)
+    ids.extend(page.items.map(each => each.id))
+    after = page.next else return ids
+  }
+}
+
+fn Actor.until_in(self, use_id: Int) -> Moment? {
+  json.decode<List<ShownAnswer>>(@get("/uses/{use_id}").json_at("custodians"))[0].until
+}
+
+data ShownAnswer is Json { until: Moment? }
+
+test "a standing refusal covers a record's transcript, however the user asks, until it's removed" {
+  with_server(() => {
+    (iwi, tom, tapes) = set_up()
+    (ana, hui) = (enrol("Ana", "user"), iwi.add_recording(tapes, "Hui"))
+    words = iwi.add_transcript(iwi.start_collection("Papers"), "Words", hui)
+    iwi.set_conditions(["research", "teaching"])
+    (study, reading) = (tom.ask(hui, "research"), tom.ask(words, "research"))
+    _ = iwi.decide(study, "approved")
+
+    refusal = iwi.refuse_all(tapes, tom)
+    for id in [study, reading] {
+      expect tom.status_of(id) == "refused" and not tom.can_open(id)
+      approval = iwi.decide(id, "approved")
+      expect approval.status() == 409 and approval.text_at("code") == "against_standing_decision"
+    }
+
+    expect tom.delete("/uses/{reading}").status() == 204
+    permission =
+      json.object().put("user_id", tom.id).put("purpose", "research").put("note", "").finish()
+    for item in [hui, words] {
+      expect iwi.post("/items/{item}/permissions", permission).text_at("code")
+        == "against_standing_decision"
+    }
+
+    again = tom.ask(words, "research")
+    expect tom.status_of(again) == "refused"
+    for item in [hui, words] {
+      expect ana.status_of(ana.ask(item, "research")) == "allowed"
+      expect tom.can_open(iwi.permit(tom, item, "teaching"))
+    }
+
+    expect iwi.delete("/standing-decisions/{refusal}").status() == 204
+    for id in [study, again] { expect tom.status_of(id) == "allowed" and tom.can_open(id) }
+  })
+}
+
+test "a standing approval doesn't reach a transcript in another collection, and nor does its until" {
+  with_server(() => {
+    (iwi, tom, tapes) = set_up()
+    hui = iwi.add_recording(tapes, "Hui")
+    words = iwi.add_transcript(iwi.start_collection("Papers"), "Words", hui)
+    _ = iwi.approve_all(tapes, tom, until: Clock.now() + 1h)
+    (study, reading) = (tom.ask(hui, "research"), tom.ask(words, "research"))
+    expect tom.status_of(study) == "allowed" and tom.status_of(reading) == "awaiting"
+
+    iwi.set_conditions(["research"])
+    wait(1h)
+    expect not tom.can_open(study) and tom.can_open(reading) and tom.until_in(reading) is none
+  })
+}
+
+test "a standing approval ends at its until, except for a use that was itself approved" {
+  with_server(() => {
+    (iwi, tom, tapes) = set_up()
+    iwi.set_conditions(["research"])
+    ids = ["Hui", "Haka"].map(title => tom.ask(iwi.add_recording(tapes, title), "research"))
+    _ = iwi.decide(ids[1], "approved")
+    end = Clock.now() + 5s
+    _ = iwi.approve_all(tapes, tom, reason: "A thesis", until: end)
+    for id in ids {
+      expect tom.status_of(id) == "allowed" and tom.until_in(id) == some(end)
+    }
+
+    expect not tom.get("/uses").contains("A thesis")
+
+    wait(5s)
+    expect tom.status_of(ids[0]) == "awaiting" and not tom.can_open(ids[0])
+    expect iwi.awaiting() == [ids[0]] and tom.can_open(ids[1])
+
+    _ = iwi.approve_all(tapes, tom, until: Clock.now() + 1h)
+    expect tom.can_open(ids[0]) and iwi.standing(tapes).size == 1
   })
 }
 
@@ -270,5 +366,31 @@ test "the database refuses a standing decision by anyone but a custodian" {
       "only_custodians_have_standing_decisions",
       "update standing_decision set party_id = {tom.id}",
     )
+  })
+}
+
+test "a transcript's uses are marked by the refusal on its record, whichever part moves first" {
+  is_record_first = each(true, false)
+  with_server(() => {
+    (archive, iwi, _) = three_parties()
+    (first, second) = (archive.start_collection("First"), archive.start_collection("Second"))
+    (tapes, papers) = if is_record_first { (first, second) } else { (second, first) }
+    (tom, hui) = (enrol("Tom", "user"), archive.add_recording(tapes, "Hui"))
+    (words, notes) =
+      (archive.add_transcript(papers, "Words", hui), archive.add_transcript(papers, "Notes", hui))
+    for party in [archive, iwi] { party.set_conditions(["research"]) }
+    reading = archive.permit(tom, words, "research")
+    _ = archive.refuse_all(tapes, tom)
+
+    expect archive.give([hui], [iwi]).int_at("uses_needing_decision") == 1
+    expect iwi.get("/transfers/1/uses").json_at("items")
+      == `[{"use_id":1,"was_allowed":false,"consent":"awaiting"}]`
+    later = tom.ask(notes, "research")
+    expect iwi.awaiting() == [reading, later] and not tom.can_open(later)
+
+    expect iwi.delete(
+      "/standing-decisions/{iwi.get("/collections/{tapes}/standing-decisions").int_at("items.0.id")}"
+    ).status() == 204
+    expect not tom.can_open(reading) and tom.can_open(later)
   })
 }

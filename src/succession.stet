@@ -1,8 +1,8 @@
 // What a community inherits when it takes over from a custodian. The giver may leave, so whatever
 // the giver was holding back, the community goes on holding back until it decides otherwise.
 import ./consent {
-  Conditions, Custodian, Custodians, Decision, Decisions, Purpose, Restrictions, StandingDecision,
-  StandingDecisions,
+  Conditions, Cover, Covers, Custodian, Custodians, Decision, Decisions, Purpose, Restrictions,
+  StandingDecision, StandingDecisions,
 }
 
 // A change of one collection's custodians. The recipient may already be one of them.
@@ -130,10 +130,24 @@ pub fn Succession.standing(self, standing: StandingDecisions) -> StandingDecisio
   after
 }
 
-fn Succession.inherited_decision(self, purpose: Purpose, decisions: Decisions) -> Decision? {
+// A record's part changes hands just as its transcripts' do, so one succession gives both.
+pub fn Succession.covers(self, covers: Covers) -> Covers {
+  Covers {
+    on_item: @standing(covers.on_item),
+    on_record: @standing(covers.on_record),
+    now: covers.now,
+  }
+}
+
+fn Succession.inherited_decision(
+  self,
+  purpose: Purpose,
+  decisions: Decisions,
+  covers: Covers,
+) -> Decision? {
   own = if @before.has(@recipient) { decisions.get(@recipient) } else { none }
   if own is some(:refused) { return own }
-  if @before[@giver].consent(purpose, decisions.get(@giver)) is not :allowed {
+  if @before[@giver].consent(purpose, decisions.get(@giver), covers.by(@giver)) is not :allowed {
     return :not_granted_before
   }
 
@@ -142,10 +156,16 @@ fn Succession.inherited_decision(self, purpose: Purpose, decisions: Decisions) -
 }
 
 // Returns the decisions that one use has afterward.
-pub fn Succession.decisions(self, purpose: Purpose, decisions: Decisions) -> Decisions {
+pub fn Succession.decisions(
+  self,
+  purpose: Purpose,
+  decisions: Decisions,
+  covers: Covers,
+) -> Decisions {
   // What the giver didn't allow stays closed until the recipient approves it, whatever the
   // recipient's conditions come to be.
-  claim if @before[@giver].consent(purpose, decisions.get(@giver)) is not :allowed {
+  claim if @before[@giver].consent(purpose, decisions.get(@giver), covers.by(@giver))
+      is not :allowed {
     result.get(@recipient) is some(:refused | :not_granted_before)
   }
 
@@ -158,7 +178,7 @@ pub fn Succession.decisions(self, purpose: Purpose, decisions: Decisions) -> Dec
 
   var after = copy decisions
   if not @giver_stays { _ = after.swap_remove(@giver) }
-  match @inherited_decision(purpose, decisions) {
+  match @inherited_decision(purpose, decisions, covers) {
     some(decision) => after.put(@recipient, decision)
     none => _ = after.swap_remove(@recipient)
   }
@@ -167,30 +187,46 @@ pub fn Succession.decisions(self, purpose: Purpose, decisions: Decisions) -> Dec
 }
 
 // A use that's allowed after a transfer was allowed before it.
-pub proof fn never_widens_a_use(change: Succession, purpose: Purpose, decisions: Decisions) {
-  claim if consent.joint(change.custodians(), purpose, change.decisions(purpose, decisions))
-      is :allowed {
-    consent.joint(change.before, purpose, decisions) is :allowed
+pub proof fn never_widens_a_use(
+  change: Succession,
+  purpose: Purpose,
+  decisions: Decisions,
+  covers: Covers,
+) {
+  claim if consent.joint(
+    change.custodians(),
+    purpose,
+    change.decisions(purpose, decisions, covers),
+    change.covers(covers),
+  ) is :allowed {
+    consent.joint(change.before, purpose, decisions, covers) is :allowed
   }
 
   after = change.custodians()
-  decided = change.decisions(purpose, decisions)
-  if consent.joint(after, purpose, decided) is :allowed {
-    prove after[change.recipient].consent(purpose, decided.get(change.recipient)) is :allowed
+  decided = change.decisions(purpose, decisions, covers)
+  covered = change.covers(covers)
+  if consent.joint(after, purpose, decided, covered) is :allowed {
+    prove after[change.recipient].consent(
+      purpose,
+      decided.get(change.recipient),
+      covered.by(change.recipient),
+    ) is :allowed
     prove every id, custodian in change.before {
-      custodian.consent(purpose, decisions.get(id)) is :allowed
+      custodian.consent(purpose, decisions.get(id), covers.by(id)) is :allowed
     } by {
       if id != change.giver and id != change.recipient {
-        prove after.get(id) == some(custodian) and decided.get(id) == decisions.get(id)
+        prove after.get(id) == some(custodian)
+          and decided.get(id) == decisions.get(id)
+          and covered.by(id) == covers.by(id)
       }
     }
   }
 }
 
-// Nor does it open an item to requests that haven't been made yet.
-pub proof fn never_widens_new_requests(change: Succession, purpose: Purpose) {
-  claim if consent.joint(change.custodians(), purpose, Map()) is :allowed {
-    consent.joint(change.before, purpose, Map()) is :allowed
+// Nor does it open an item to requests that haven't been made yet, at any moment.
+pub proof fn never_widens_new_requests(change: Succession, purpose: Purpose, covers: Covers) {
+  claim if consent.joint(change.custodians(), purpose, Map(), change.covers(covers)) is :allowed {
+    consent.joint(change.before, purpose, Map(), covers) is :allowed
   }
 }
 
@@ -213,19 +249,26 @@ pub proof fn never_widens_asking_again(
   decisions: Decisions,
   kept_before: Decisions,
   kept_after: Decisions,
+  covers: Covers,
 ) {
   require is_asked_again(decisions, kept_before)
-  require is_asked_again(change.decisions(purpose, decisions), kept_after)
+  require is_asked_again(change.decisions(purpose, decisions, covers), kept_after)
 
-  claim if consent.joint(change.custodians(), purpose, kept_after) is :allowed {
-    consent.joint(change.before, purpose, kept_before) is :allowed
+  claim if consent.joint(change.custodians(), purpose, kept_after, change.covers(covers))
+      is :allowed {
+    consent.joint(change.before, purpose, kept_before, covers) is :allowed
   }
 
   after = change.custodians()
-  if consent.joint(after, purpose, kept_after) is :allowed {
-    prove after[change.recipient].consent(purpose, kept_after.get(change.recipient)) is :allowed
+  covered = change.covers(covers)
+  if consent.joint(after, purpose, kept_after, covered) is :allowed {
+    prove after[change.recipient].consent(
+      purpose,
+      kept_after.get(change.recipient),
+      covered.by(change.recipient),
+    ) is :allowed
     prove every id, custodian in change.before {
-      custodian.consent(purpose, kept_before.get(id)) is :allowed
+      custodian.consent(purpose, kept_before.get(id), covers.by(id)) is :allowed
     }
   }
 }
@@ -238,16 +281,20 @@ pub proof fn keeps_asking_first(
   id: Int,
   purpose: Purpose,
   decisions: Decisions,
+  covers: Covers,
 ) {
   require change.before.get(id) is some(own) and own.restrictions.ask_first.has(purpose)
   require decisions.get(id) is not some(:granted_before)
   require id != change.giver or change.giver_stays
 
   claim change.custodians()[id].restrictions.ask_first.has(purpose)
-  claim change.decisions(purpose, decisions).get(id) is not some(:granted_before)
-  claim if change.custodians()[id].consent(purpose, change.decisions(purpose, decisions).get(id))
-      is :allowed {
-    decisions.get(id) is some(:approved)
+  claim change.decisions(purpose, decisions, covers).get(id) is not some(:granted_before)
+  claim if change.custodians()[id].consent(
+    purpose,
+    change.decisions(purpose, decisions, covers).get(id),
+    change.covers(covers).by(id),
+  ) is :allowed {
+    decisions.get(id) is some(:approved) or covers.on_item.get(id)?.decision is some(:approved)
   }
 }
 
@@ -260,29 +307,52 @@ pub proof fn keeps_every_term(change: Succession, id: Int, term: Text) {
     .has(term)
 }
 
-// A use that was allowed goes on exactly if the new custodian's own conditions allow its purpose.
-pub proof fn reopens_permissions(change: Succession, purpose: Purpose, decisions: Decisions) {
-  require not change.before.has(change.recipient)
-  require consent.joint(change.before, purpose, decisions) is :allowed
+// Whether a standing decision would have held this use back, but for its custodian's approval.
+spec fn was_excepted(cover: Cover) -> Bool {
+  cover.on_item?.decision is some(:not_granted_before)
+    or cover.on_record?.decision is some(:not_granted_before)
+    or (cover.on_item is some(own) and own.until is some(end) and end <= cover.now)
+}
 
-  claim consent.joint(change.custodians(), purpose, change.decisions(purpose, decisions))
+// A use that was allowed goes on exactly if the new custodian's own conditions allow its purpose,
+// and no standing decision that it inherits holds the use back.
+pub proof fn reopens_permissions(
+  change: Succession,
+  purpose: Purpose,
+  decisions: Decisions,
+  covers: Covers,
+) {
+  require not change.before.has(change.recipient)
+  require consent.joint(change.before, purpose, decisions, covers) is :allowed
+
+  claim consent.joint(
+    change.custodians(),
+    purpose,
+    change.decisions(purpose, decisions, covers),
+    change.covers(covers),
+  )
     == if change.recipient_conditions.refused.has(purpose) {
       :refused
-    } else if change.recipient_conditions.allowed.has(purpose) {
-      :allowed
-    } else {
-      :awaiting
-    }
+    } else if change.recipient_conditions.allowed.has(purpose)
+        and not was_excepted(covers.by(change.giver)) {
+          :allowed
+        } else {
+          :awaiting
+        }
 
   after = change.custodians()
-  decided = change.decisions(purpose, decisions)
+  decided = change.decisions(purpose, decisions, covers)
+  covered = change.covers(covers)
   prove decided.get(change.recipient) is some(:granted_before)
   prove after[change.recipient].conditions == change.recipient_conditions
   prove every id, custodian in after {
-    id == change.recipient or custodian.consent(purpose, decided.get(id)) is :allowed
+    id == change.recipient
+      or custodian.consent(purpose, decided.get(id), covered.by(id)) is :allowed
   } by {
     if id != change.recipient {
-      prove change.before.get(id) == some(custodian) and decided.get(id) == decisions.get(id)
+      prove change.before.get(id) == some(custodian)
+        and decided.get(id) == decisions.get(id)
+        and covered.by(id) == covers.by(id)
     }
   }
 }

@@ -1,5 +1,6 @@
 // Every use of an item begins as a request, and is available only while all of its custodians
-// allow it. Nothing stores that answer: it's worked out from their conditions and decisions.
+// allow it. Nothing stores that answer: it's worked out from their conditions and decisions, and
+// the time.
 import error
 import json { Json }
 import sql { Row }
@@ -8,10 +9,11 @@ import server/http { Created }
 import server/owned
 import server/row
 import server/verbs { Verbs }
-import ./access { Decided, ItemId, LockedRecord, Party }
+import ./access { Decided, ItemId, LockedRecord, Party, Subject }
 import ./conditions
-import ./consent { Consent, Custodians, Decision, Decisions, Purpose }
+import ./consent { Consent, Covers, Custodians, Decision, Decisions, Purpose }
 import ./items
+import ./standing { BySubject }
 
 pub fn add_routes(edit router: http.Router<Text>) {
   router.change("POST /items/:id/uses", request_use)
@@ -44,6 +46,7 @@ fn record_permission(me: Party, edit tx: Tx, id: ItemId, new: NewPermission) -> 
   _ = items.find(me, edit tx, id)
   user = tx.find<access.Profile>(access.directory(), new.user_id)
   _ = error.check_field("user_id", user, "isn't a party")
+  standing.check_not_refused(me, edit tx, record, id, new.user_id, new.purpose)
   use_id =
     add_use(me, edit tx, record, id, new.user_id, NewUse { purpose: new.purpose, note: new.note })
   Created(decide(me, edit tx, use_id, NewDecision { decision: :approved }))
@@ -97,6 +100,7 @@ data Use is Row {
   id: Int,
   item_id: ItemId,
   collection_id: Int,
+  record_collection_id: Int,
   item_title: Text?,  // Only a custodian is told this.
   user_id: Int,
   user_name: Text,
@@ -104,13 +108,16 @@ data Use is Row {
   note: Text,
   requested_at: Moment,
   is_live: Bool,
+  read_at: Moment,
 }
 
 fn seen_by(me: Party) -> sql.Rows<Use> {
   """
     select item_use.id, item_use.item_id, place.collection_id, item_use.user_id, item_use.purpose,
       item_use.note, item_use.requested_at, item_use.state = 'live' as is_live,
-      profile.name as user_name,
+      profile.name as user_name, now() as read_at,
+      (select record.collection_id from {access.places()} record where record.id = place.record_id)
+        as record_collection_id,
       (select item.title from {access.held_items(me)} where item.id = item_use.item_id) as item_title
     from {access.visible_uses(me)}
     join {access.places()} place on place.id = item_use.item_id
@@ -132,20 +139,43 @@ fn awaiting(me: Party) -> sql.Rows<UseId> {
       on mine.collection_id = place.collection_id and mine.party_id = {me.id}
     left join {access.decisions()} decided
       on decided.use_id = item_use.id and decided.party_id = {me.id}
+    left join {access.standing_decisions()} on_item
+      on (on_item.collection_id, on_item.user_id, on_item.purpose, on_item.party_id)
+        = (place.collection_id, item_use.user_id, item_use.purpose, {me.id})
+    left join {access.places()} record on record.id = place.record_id
+    left join {access.standing_decisions()} on_record
+      on (on_record.collection_id, on_record.user_id, on_record.purpose, on_record.party_id)
+        = (record.collection_id, item_use.user_id, item_use.purpose, {me.id})
     where item_use.state = 'live' and item_use.purpose <> all(mine.refused) and case
-      when decided.decision is null
-        then item_use.purpose <> all(mine.allowed) or item_use.purpose = any(mine.ask_first)
+      when 'refused' in (decided.decision, on_item.decision, on_record.decision) then false
+      when decided.decision = 'approved' then false
+      when on_item.until <= now() then true
+      when 'not_granted_before' in (decided.decision, on_item.decision, on_record.decision)
+        then on_item.reopen is not true
+      when on_item.decision = 'approved' then false
       when decided.decision = 'granted_before' then item_use.purpose <> all(mine.allowed)
-      else decided.decision = 'not_granted_before' end
+      else item_use.purpose <> all(mine.allowed) or item_use.purpose = any(mine.ask_first) end
     """
 }
 
-fn Use.status(self, custodians: Custodians, decisions: Decisions) -> Status {
+fn Use.subject(self, collection_id: Int) -> Subject {
+  Subject { collection_id, user_id: @user_id, purpose: @purpose }
+}
+
+fn Use.subjects(self) -> List<Subject> {
+  [@subject(@collection_id), @subject(@record_collection_id)]
+}
+
+fn Use.covers(self, stood: BySubject) -> Covers {
+  standing.covers(stood, @subject(@collection_id), @record_collection_id, @read_at)
+}
+
+fn Use.status(self, custodians: Custodians, decisions: Decisions, stood: BySubject) -> Status {
   claim (result is :allowed)
-    == (@is_live and consent.joint(custodians, @purpose, decisions) is :allowed)
+    == (@is_live and consent.joint(custodians, @purpose, decisions, @covers(stood)) is :allowed)
 
   if not @is_live { return :withdrawn }
-  match consent.joint(custodians, @purpose, decisions) {
+  match consent.joint(custodians, @purpose, decisions, @covers(stood)) {
     :allowed => :allowed
     :awaiting => :awaiting
     :refused => :refused
@@ -178,7 +208,7 @@ fn by_use(use_ids: [Int], rows: [Decided]) -> Map<Int, Decisions> {
   found
 }
 
-data Answer is Json { party_id: Int, consent: Consent, decision: Decision? }
+data Answer is Json { party_id: Int, consent: Consent, decision: Decision?, until: Moment? }
 
 data UseView is Json {
   id: Int,
@@ -193,7 +223,8 @@ data UseView is Json {
   custodians: List<Answer>,
 }
 
-fn Use.view(self, custodians: Custodians, decisions: Decisions) -> UseView {
+fn Use.view(self, custodians: Custodians, decisions: Decisions, stood: BySubject) -> UseView {
+  covers = @covers(stood)
   UseView {
     id: @id,
     item_id: @item_id,
@@ -203,10 +234,15 @@ fn Use.view(self, custodians: Custodians, decisions: Decisions) -> UseView {
     purpose: @purpose,
     note: @note,
     requested_at: @requested_at,
-    status: @status(custodians, decisions),
+    status: @status(custodians, decisions, stood),
     custodians: custodians.map((party_id, custodian) => {
-      decision = decisions.get(party_id)
-      Answer { party_id, consent: custodian.consent(@purpose, decision), decision }
+      (decision, cover) = (decisions.get(party_id), covers.by(party_id))
+      Answer {
+        party_id,
+        consent: custodian.consent(@purpose, decision, cover),
+        decision,
+        until: cover.until(),
+      }
     }),
   }
 }
@@ -215,7 +251,8 @@ fn views(edit tx: Tx, found: [Use]) -> List<UseView> {
   custodians =
     conditions.load_custodians_without_terms(edit tx, found.map(each => each.collection_id))
   decisions = load_decisions(edit tx, found.map(each => each.id))
-  found.map(each => each.view(custodians[each.collection_id], decisions[each.id]))
+  stood = standing.load(edit tx, found.flat_map(each => each.subjects()))
+  found.map(each => each.view(custodians[each.collection_id], decisions[each.id], stood))
 }
 
 data Filter is http.Query { item_id: ItemId?, user_id: Int?, awaiting: Bool = false }
@@ -251,11 +288,12 @@ fn decide(me: Party, edit tx: Tx, id: Int, new: NewDecision) -> Outcome {
   record = lock_record_of_use(me, edit tx, id)
   wanted = error.found(tx.find<Use>(seen_by(me), id))
   if wanted.item_title is none { fail error.forbidden("Only a custodian can decide.") }
-  if not wanted.is_live and new.decision is :approved {
-    fail error.conflict("That use was withdrawn.", code: "withdrawn")
-  }
-
   if new.decision is :approved {
+    standing.check_not_refused(me, edit tx, record, wanted.item_id, wanted.user_id, wanted.purpose)
+    if not wanted.is_live {
+      fail error.conflict("That use was withdrawn.", code: "withdrawn")
+    }
+
     conditions.check_can_approve(me, edit tx, wanted.collection_id, wanted.purpose)
   }
 
@@ -285,9 +323,10 @@ data Content is Row { title: Text, content: Text }
 // This is the only way to an item's content for someone who doesn't hold it.
 fn open_item(me: Party, edit tx: Tx, id: Int) -> Opened {
   // The use is the caller's own, and is of that item. It's allowed by the custodians of the item's
-  // collection, going by the decisions on that use.
+  // collection, going by the decisions on that use, and the standing ones about its user and
+  // purpose.
   claim before access.item_to_open(opened) {
-    any Use.status(checked, custodians, decisions) returned status {
+    any Use.status(checked, custodians, decisions, stood) returned status {
       status is :allowed
         and checked.user_id == me.id
         and checked.item_id == opened
@@ -298,12 +337,18 @@ fn open_item(me: Party, edit tx: Tx, id: Int) -> Opened {
         and (any load_decisions(_, ids) returned loaded {
           ids.has(checked.id) and identical(loaded.get(checked.id), some(decisions))
         })
+        and (any standing.load(_, subjects) returned loaded {
+          identical(loaded, stood)
+            and every collection_id in [checked.collection_id, checked.record_collection_id] {
+              subjects.has(Subject { collection_id, user_id: me.id, purpose: checked.purpose })
+            }
+        })
     }
   }
 
   // The content comes with every term of every one of them.
   claim if succeeds {
-    every Use.status(_, custodians, _) returned _ {
+    every Use.status(_, custodians, _, _) returned _ {
       every _, custodian in custodians {
         every term in custodian.terms() { result.terms.has(term) }
       }
@@ -315,7 +360,8 @@ fn open_item(me: Party, edit tx: Tx, id: Int) -> Opened {
 
   custodians = conditions.load_custodians(edit tx, [wanted.collection_id])[wanted.collection_id]
   decisions = load_decisions(edit tx, [wanted.id])[wanted.id]
-  if wanted.status(custodians, decisions) is not :allowed {
+  stood = standing.load(edit tx, wanted.subjects())
+  if wanted.status(custodians, decisions, stood) is not :allowed {
     fail error.forbidden(
       "This use is withdrawn, or not every custodian allows it.",
       code: "not_allowed",

@@ -1,6 +1,6 @@
 import keys
 import server/scenarios
-import ./consent { Conditions, Custodian, Restrictions }
+import ./consent { Conditions, Cover, Custodian, Restrictions, StandingDecision }
 import ./scene { Actor, enrol, execute, test_keys, with_server }
 
 with scenarios
@@ -230,12 +230,109 @@ test "the uses that await a custodian are those that its consent awaits, in ever
           )
         }
 
-        if every_stance.consent(purpose, decision) is :awaiting { due.push(Listed { id: live }) }
+        cover = Cover { on_item: none, on_record: none, now: Clock.now() }
+        if every_stance.consent(purpose, decision, cover) is :awaiting {
+          due.push(Listed { id: live })
+        }
       }
     }
 
     expect due.size == 12
     expect json.decode<List<Listed>>(iwi.get("/uses?awaiting=true").json_at("items")) == due
+  })
+}
+
+// Each kind of standing decision that the database can have, and none.
+fn every_standing(now: Moment) -> List<StandingDecision?> {
+  var all: List<StandingDecision?> = [none]
+  for decision in [Decision.refused, :not_granted_before] {
+    all.push(StandingDecision { id: 0, decision, until: none, reopen: false })
+  }
+
+  for (decision, reopen) in [
+    (Decision.approved, true),
+    (Decision.approved, false),
+    (Decision.granted_before, false),
+  ] {
+    for until in [none, some(now - 1h), some(now + 24h)] {
+      all.push(StandingDecision { id: 0, decision, until, reopen })
+    }
+  }
+
+  all
+}
+
+fn insert_standing(collection: Int, party: Int, user: Int, standing: StandingDecision?) {
+  given = standing else return
+  execute("""
+    insert into standing_decision (collection_id, party_id, user_id, purpose, decision, until, reopen)
+    select {collection}, {party}, {user}, unnest({Purpose.all}::text[]), {given.decision},
+      {given.until}, {given.reopen}
+    """)
+}
+
+data Shown is Json { user_id: Int, purpose: Purpose }
+data ShownPage is Json { items: List<Shown>, next: Text? }
+
+test "the uses that await a custodian follow its consent under every pair of standing decisions" {
+  set_time_limit(5m)
+  decision = each(Decision.all.map(word => some(word)) + [none])
+  with_server(() => {
+    (iwi, hapu) = (enrol("Iwi", "community"), enrol("Hapū", "community"))
+    (tapes, papers) = (iwi.start_collection("Tapes"), iwi.start_collection("Papers"))
+    hui = iwi.add_recording(tapes, "Hui")
+    words = iwi.add_transcript(papers, "Words", hui)
+    iwi.name(hui, [iwi.id, hapu.id])
+    _ = hapu.accept(iwi.offer(tapes, hapu))
+    _ = iwi.put("/conditions", json.encode(every_stance.conditions))
+    _ = iwi.put("/collections/{papers}/restrictions", json.encode(every_stance.restrictions))
+
+    // Each pair has a user of its own, who asks for the transcript for every purpose.
+    now = Clock.now()
+    var due = List<Shown>(), user_id = 100
+    for on_item in every_standing(now) {
+      for on_record in every_standing(now) {
+        user_id += 1
+        execute(
+          "insert into party (id, name, kind) values ({user_id}, 'User ' || {user_id}::bigint, 'user')"
+        )
+        insert_standing(papers, iwi.id, user_id, on_item)
+        insert_standing(tapes, iwi.id, user_id, on_record)
+        for purpose in Purpose.all {
+          if every_stance.consent(purpose, decision, Cover { on_item, on_record, now })
+              is :awaiting {
+            due.push(Shown { user_id, purpose })
+          }
+        }
+      }
+    }
+
+    execute("""
+      insert into item_use (item_id, user_id, purpose, note)
+      select {words}::text::uuid, id, purpose, ''
+      from party, unnest({Purpose.all}::text[]) with ordinality purposes (purpose, at)
+      where id > 100 order by id, at
+      """)
+    if decision is some(word) {
+      execute("insert into decision select id, {iwi.id}, {word} from item_use")
+    }
+
+    // Its fellow custodian's refusals don't count.
+    execute("""
+      insert into standing_decision (collection_id, party_id, user_id, purpose, decision, reopen)
+      select id, {hapu.id}, user_id, purpose, 'refused', false
+      from collection, (select user_id, purpose from item_use) asked
+      """)
+
+    var page = json.decode<ShownPage>(iwi.get("/uses?awaiting=true").body)
+    var listed = copy page.items
+    while page.next is some(after) {
+      page = json.decode<ShownPage>(iwi.get("/uses?awaiting=true&after={after}").body)
+      listed.extend(page.items)
+    }
+
+    expect listed == due
+    expect due.is_empty() == (decision is some(:approved | :refused))
   })
 }
 
