@@ -394,3 +394,163 @@ test "a transcript's uses are marked by the refusal on its record, whichever par
     expect not tom.can_open(reading) and tom.can_open(later)
   })
 }
+
+// ## Deciding on what was inherited
+
+test "one standing approval answers 500 inherited permissions, and later requests and items" {
+  set_time_limit(5m)
+  with_server(() => {
+    (archive, iwi, _) = three_parties()
+    (tom, ana) = (enrol("Tom", "user"), enrol("Ana", "user"))
+    tapes = archive.start_collection("Tapes")
+    records = List.filled_by(500, at => archive.add_recording(tapes, "Reel {at}"))
+    ids = records.map(record => archive.permit(tom, record, "research"))
+    _ = archive.give(records.map(record => record[..]), [iwi])
+    expect iwi.awaiting() == ids
+
+    approval = iwi.approve_all(tapes, tom)
+    expect iwi.awaiting() == [] and ids.all(id => tom.status_of(id) == "allowed")
+
+    added = iwi.add_recording(tapes, "New")
+    (study, others) =
+      (tom.ask(added, "research"), [tom.ask(added, "teaching"), ana.ask(added, "research")])
+    expect tom.can_open(study) and others.all(id => iwi.status_of(id) == "awaiting")
+    expect iwi.decide(ids[0], "refused").text_at("status") == "refused"
+
+    expect iwi.delete("/standing-decisions/{approval}").status() == 204
+    expect iwi.awaiting() == ids[1..] + [study] + others
+  })
+}
+
+test "a standing approval only opens what the giver refused if it says to reopen" {
+  with_server(() => {
+    (archive, iwi, _) = three_parties()
+    (tom, tapes) = (enrol("Tom", "user"), archive.start_collection("Tapes"))
+    (hui, haka) = (archive.add_recording(tapes, "Hui"), archive.add_recording(tapes, "Haka"))
+    (granted, refused) = (archive.permit(tom, hui, "research"), tom.ask(haka, "research"))
+    _ = archive.decide(refused, "refused")
+    _ = archive.give([hui, haka], [iwi])
+
+    _ = iwi.approve_all(tapes, tom)
+    expect tom.status_of(granted) == "allowed" and tom.status_of(refused) == "awaiting"
+    _ = iwi.approve_all(tapes, tom, reopen: true)
+    expect tom.status_of(granted) == "allowed" and tom.status_of(refused) == "allowed"
+
+    // It's the custodian's own approval, so `ask_first` doesn't pause it.
+    iwi.ask_first(tapes, ["research"])
+    expect tom.can_open(granted) and tom.can_open(refused)
+  })
+}
+
+test "a user who was barred before asking awaits the recipient, until it removes that" {
+  with_server(() => {
+    (archive, iwi, _) = three_parties()
+    (tom, ana) = (enrol("Tom", "user"), enrol("Ana", "user"))
+    for party in [archive, iwi] { party.set_conditions(["research"]) }
+    tapes = archive.start_collection("Tapes")
+    (hui, birds) = (archive.add_recording(tapes, "Hui"), archive.add_recording(tapes, "Birds"))
+    _ = archive.refuse_all(tapes, tom, reason: "A dispute")
+    part = archive.give([hui], [iwi]).int_at("collection_ids.0")
+    expect iwi.standing(part) == [
+      Standing {
+        party_id: iwi.id,
+        user_id: tom.id,
+        decision: "not_granted_before",
+        reason: "A dispute",
+      },
+    ]
+
+    ids = [tom.ask(hui, "research"), tom.ask(birds, "research")]
+    expect ids.map(id => tom.status_of(id)) == ["awaiting", "refused"]
+    for record in [hui, birds] {
+      expect ana.status_of(ana.ask(record, "research")) == "allowed"
+    }
+
+    inherited = iwi.get("/collections/{part}/standing-decisions").int_at("items.0.id")
+    expect iwi.delete("/standing-decisions/{inherited}").status() == 204
+    expect ids.map(id => tom.status_of(id)) == ["allowed", "refused"]
+  })
+}
+
+test "an inherited approval approves nothing new, and still ends" {
+  with_server(() => {
+    (archive, iwi, _) = three_parties()
+    (tom, tapes) = (enrol("Tom", "user"), archive.start_collection("Tapes"))
+    (hui, haka) = (archive.add_recording(tapes, "Hui"), archive.add_recording(tapes, "Haka"))
+    end = Clock.now() + 5s
+    _ = archive.approve_all(tapes, tom, until: end)
+    study = tom.ask(hui, "research")
+    expect tom.status_of(study) == "allowed"
+
+    iwi.set_conditions(["research"])
+    _ = archive.give([hui, haka], [iwi])
+    expect tom.status_of(study) == "allowed" and tom.until_in(study) == some(end)
+    expect tom.status_of(tom.ask(haka, "research")) == "awaiting"
+    wait(5s)
+    expect tom.status_of(study) == "awaiting"
+
+    // Neither lifting its restrictions nor asking again gets past the end.
+    iwi.ask_first(tapes, [])
+    expect not tom.can_open(study) and tom.delete("/uses/{study}").status() == 204
+    expect not tom.can_open(tom.ask(hui, "research"))
+  })
+}
+
+test "a use whose until came before the acceptance is marked as not granted" {
+  with_server(() => {
+    (archive, iwi, _) = three_parties()
+    (tom, tapes) = (enrol("Tom", "user"), archive.start_collection("Tapes"))
+    hui = archive.add_recording(tapes, "Hui")
+    for party in [archive, iwi] { party.set_conditions(["research"]) }
+    _ = archive.approve_all(tapes, tom, until: Clock.now() + 5s)
+    study = tom.ask(hui, "research")
+    wait(5s)
+
+    expect archive.give([hui], [iwi]).int_at("uses_needing_decision") == 1
+    expect tom.get("/uses/{study}").text_at("custodians.0.decision") == "not_granted_before"
+    expect iwi.decide(study, "approved").text_at("status") == "allowed"
+  })
+}
+
+test "joint custodians see each other's standing decisions, and each gives its own" {
+  with_server(() => {
+    (archive, iwi, hapu) = three_parties()
+    (tom, tapes) = (enrol("Tom", "user"), archive.start_collection("Tapes"))
+    hui = archive.add_recording(tapes, "Hui")
+    _ = archive.give([hui], [iwi, hapu])
+    _ = archive.give([hui], [hapu, iwi])
+    study = tom.ask(hui, "research")
+
+    id = iwi.approve_all(tapes, tom, reason: "A thesis")
+    expect tom.status_of(study) == "awaiting"
+      and iwi.awaiting() == []
+      and hapu.awaiting() == [study]
+    expect hapu.standing(tapes)
+      == [Standing { party_id: iwi.id, user_id: tom.id, decision: "approved", reason: "A thesis" }]
+    expect hapu.delete("/standing-decisions/{id}").status() == 404
+    for other in [tom, archive] {
+      expect other.get("/collections/{tapes}/standing-decisions").status() == 404
+    }
+
+    _ = hapu.approve_all(tapes, tom)
+    expect tom.status_of(study) == "allowed"
+
+    // Another's standing refusal closes the use, but doesn't stop the hapū from approving it.
+    _ = iwi.refuse_all(tapes, tom)
+    expect hapu.decide(study, "approved").text_at("status") == "refused"
+  })
+}
+
+test "a joint custodian's standing approval doesn't become enough when the other leaves" {
+  with_server(() => {
+    (_, iwi, hapu) = three_parties()
+    (tom, tapes) = (enrol("Tom", "user"), hapu.start_collection("Tapes"))
+    (hui, haka) = (hapu.add_recording(tapes, "Hui"), hapu.add_recording(tapes, "Haka"))
+    _ = hapu.give([hui, haka], [iwi, hapu])
+    _ = iwi.approve_all(tapes, tom, reopen: true)
+    study = tom.ask(hui, "research")
+
+    _ = hapu.give([hui, haka], [iwi])
+    expect not tom.can_open(study) and not tom.can_open(tom.ask(haka, "research"))
+  })
+}
