@@ -6,6 +6,7 @@ import subprocess
 from service import call, enrol, ok, running
 
 RECORDS = int(os.environ.get("RECORDS", 5_000))  # Each has a transcript and a permission.
+BARRED = int(os.environ.get("BARRED", 2_000))  # Each has a standing refusal, with the longest reason.
 
 
 def run():
@@ -28,7 +29,11 @@ def run():
         insert into decision select id, {archive_id}, 'approved' from item_use;
         insert into item (collection_id, kind, source_id, title, content, added_by)
           select {papers}, 'transcript', id, title, 'Words', {archive_id} from item;
-        analyze item, concern, item_use, decision"""], check=True)
+        insert into party (name, kind) select n, 'user' from generate_series(1, {BARRED}) n;
+        insert into standing_decision (collection_id, party_id, user_id, purpose, decision, reason, reopen)
+          select {tapes}, {archive_id}, id, 'research', 'refused', repeat('𝄞', 4000), false
+          from party where id > {tom_id};
+        analyze item, concern, item_use, decision, standing_decision"""], check=True)
     ok(tom, "GET", "/uses/1/content")
     birds = {"kind": "recording", "title": "Birds", "content": "On shelf 0"}
     kept = ok(archive, "POST", f"/collections/{tapes}/items", birds)["id"]
@@ -61,6 +66,16 @@ def run():
     left = subprocess.check_output(["psql", os.environ["DATABASE_URL"], "-Atc",
                                     "select party_id, count(*) from decision group by 1"], text=True)
     assert left == f"{hapu_id}|{RECORDS // 2}\n", left
+
+    # Each part of the tapes has the inherited refusals. One approval in each answers all of Tom's uses.
+    sizes = subprocess.check_output(["psql", os.environ["DATABASE_URL"], "-Atc",
+                                     "select party_id, count(*) from standing_decision group by 1 order by 1"], text=True)
+    assert sizes == f"{archive_id}|{BARRED}\n{iwi_id}|{2 * BARRED}\n{hapu_id}|{BARRED}\n", sizes
+    approval = {"user_id": tom_id, "purpose": "research", "decision": "approved", "reason": "𝄞" * 4000}
+    for collection in first["collection_ids"]:
+        ok(iwi, "PUT", f"/collections/{collection}/standing-decisions", approval)
+        ok(iwi, "GET", f"/collections/{collection}/standing-decisions")
+    assert ok(iwi, "GET", "/uses?awaiting=true")["items"] == []
 
     # The largest item that a request can carry.
     own = ok(iwi, "POST", "/collections", {"title": "Own"})["id"]

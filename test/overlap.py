@@ -67,6 +67,7 @@ def overlap(first, second, meanwhile=lambda: None):
 
 class World:
     """An archive has offered the iwi a recording, which Tom is using, and has twice used to teach.
+    It has a standing approval of his teaching, and a standing refusal of his exhibitions.
 
     The recording is handed over with its whole collection, unless that's mixed. Then the collection
     is divided, and the recording is shared until the hapū accepts too. If it's inherited, the iwi
@@ -90,6 +91,8 @@ class World:
         self.study = ok(*self.ask("research"))["id"]
         self.reading = ok(*self.ask("research", self.words))["id"]
         self.first_lesson, self.last_lesson = self.ask_and_withdraw(), self.ask_and_withdraw()
+        ok(*self.stand(self.tapes, "teaching", "approved", until="2999-01-01T00:00:00Z"))
+        self.bar = ok(*self.stand(self.tapes, "exhibition", "refused", reason="Not yet"))["id"]
         self.own_claim = ok(*self.claim(self.iwi, is_sole=False))["id"]
 
         ok(*self.name(self.iwi_id, self.hapu_id))
@@ -125,6 +128,8 @@ class World:
             union all select ('use', which)::text from u
             union all select ('decision', which, who, decision)::text
               from decision join u on u.id = use_id join p on p.id = party_id
+            union all select ('standing', which, who, purpose, decision, reason, until, reopen)::text
+              from standing_decision join c on c.id = collection_id join p on p.id = party_id
             union all select ('offered', which, i.title, outcome)::text
               from offered_item join t on t.id = transfer_id join i on i.id = item_id
             union all select ('reported', t.which, u.which, was_allowed, consent)::text
@@ -141,6 +146,10 @@ class World:
 
     def refuse(self, use):
         return self.archive, "PUT", f"/uses/{use}/decision", {"decision": "refused"}
+
+    def stand(self, collection, purpose, decision, **rest):
+        sent = {"user_id": self.tom_id, "purpose": purpose, "decision": decision, **rest}
+        return self.archive, "PUT", f"/collections/{collection}/standing-decisions", sent
 
     def restrict(self, collection):
         restrictions = {"ask_first": ["teaching"], "extra_terms": ["No copies."]}
@@ -196,6 +205,10 @@ WRITES = {
     "refuse a withdrawn use": lambda w: w.refuse(w.last_lesson),
     "refuse a replaced use": lambda w: w.refuse(w.first_lesson),
     "withdraw a use": lambda w: (w.tom, "DELETE", f"/uses/{w.study}"),
+    "refuse for all": lambda w: w.stand(w.tapes, "research", "refused"),
+    "approve for all transcripts": lambda w: w.stand(w.papers, "research", "approved", reopen=True),
+    "replace a standing refusal": lambda w: w.stand(w.tapes, "exhibition", "approved"),
+    "remove a standing refusal": lambda w: (w.archive, "DELETE", f"/standing-decisions/{w.bar}"),
 }
 
 # What the iwi can do once it holds the recording.
@@ -267,6 +280,17 @@ def asking_again_doesnt_shake_off_a_refusal_that_it_overlaps(refusal, is_refusal
     assert ok(world.tom, "GET", f"/uses/{asked[1]['id']}")["status"] == "refused"
 
 
+def a_standing_refusal_covers_what_it_overlaps(is_refusal_first):
+    """A standing decision takes no record's lock, so these don't wait for each other."""
+    for write, purpose in (("ask", "teaching"), ("enter a permission", "cultural")):
+        world = World()
+        requests = world.stand(world.tapes, purpose, "refused"), WRITES[write](world)
+        step = 1 if is_refusal_first else -1
+        refused, asked = overlap(*requests[::step])[:2][::step]
+        assert (refused[0], asked[0]) == (200, 201)
+        assert ok(world.tom, "GET", f"/uses/{asked[1]['id']}")["status"] == "refused"
+
+
 def a_write_gives_up_on_a_long_acceptance_and_another_acceptance_doesnt():
     world = World(is_mixed=True)
     refuse = lambda: call(*world.refuse(world.study))
@@ -283,6 +307,8 @@ with running():
     for refusal in ("refuse a withdrawn use", "refuse a replaced use"):
         for is_refusal_first in (True, False):
             asking_again_doesnt_shake_off_a_refusal_that_it_overlaps(refusal, is_refusal_first)
+    for is_refusal_first in (True, False):
+        a_standing_refusal_covers_what_it_overlaps(is_refusal_first)
 
     # Each write meets an acceptance from both sides, and meets itself. So do those to one row.
     pairs = [pair for each in WRITES for pair in (("accept", each), (each, "accept"), (each, each))]
@@ -290,6 +316,7 @@ with running():
     pairs += itertools.permutations(
         ["ask after withdrawing", "refuse a withdrawn use", "refuse a replaced use"], 2)
     pairs += itertools.permutations(["set only ask_first", "set only the terms"])
+    pairs += itertools.permutations(["replace a standing refusal", "remove a standing refusal"])
     for first, second in dict.fromkeys(pairs):
         for is_mixed in (False, True) if "accept" in (first, second) else (True,):
             overlapping_writes_end_as_they_would_one_at_a_time(first, second, is_mixed=is_mixed)
