@@ -119,6 +119,19 @@ pub fn Custodian.consent(self, purpose: Purpose, decision: Decision?, cover: Cov
       or (cover.on_item is some(own) and own.decision is :approved and own.reopen)
   }
 
+  // Once an `until` has come, nothing counts but an approval of that very use.
+  spec is_over = cover.on_item is some(own) and own.until is some(end) and end <= cover.now
+  claim if is_over and result is :allowed { decision is some(:approved) }
+
+  // Until then, a standing approval answers every request, but for those that it has to reopen.
+  claim if cover.on_item is some(own) and own.decision is :approved and not is_over {
+    if own.reopen
+        or (decision is not some(:not_granted_before)
+          and on_record is not some(:not_granted_before)) {
+      result is not :awaiting
+    }
+  }
+
   // Once an inherited grant is out of the way, `ask_first` leaves nothing but its own approval.
   claim if result is :allowed and @restrictions.ask_first.has(purpose) {
     is_approved or decision is some(:granted_before)

@@ -58,6 +58,12 @@ fn accept(me: Party, edit tx: Tx, id: Int) -> Accepted {
 
   claim if succeeds { last is_carried_out returned true }
 
+  // Uses are marked by how things stood before anything moved.
+  claim before read_outset(_, _) { move_part never called }
+  claim before move_part(_, _, _, _, _, outset) {
+    any read_outset(_, _) returned first { identical(first, outset) }
+  }
+
   // It takes its locks before it reads how the records stand.
   claim before place_records(_, _, transfer, ids) {
     lock_for_acceptance(_, transfer, ids) returned _
@@ -280,8 +286,8 @@ fn move_part(
   giver_stays: Bool,
   outset: Outset,
 ) -> Int {
-  // One succession gives both the custodians and the decisions. It's between the offer's parties,
-  // and starts from those who held these items.
+  // One succession gives the custodians and both kinds of decision. It's between the offer's
+  // parties, and starts from those who held these items.
   claim if succeeds {
     any save_custodians(_, collection_id, change) returned _ {
       collection_id == result
@@ -291,8 +297,11 @@ fn move_part(
           identical(loaded.get(from_id), some(change.before))
         })
         and conditions.of_party(_, transfer.recipient_id) returned change.recipient_conditions
-        and (any reopen_uses(_, _, same, ids, _) returned _ {
-          identical(same, change) and ids == item_ids
+        and (any reopen_uses(_, _, same, ids, stood) returned _ {
+          identical(same, change) and ids == item_ids and identical(stood, outset)
+        })
+        and (any pass_on_standing(_, old_id, new_id, same) returned _ {
+          identical(same, change) and (old_id, new_id) == (from_id, collection_id)
         })
     }
   }
@@ -359,6 +368,16 @@ data Kept { party_id: Int, standing: StandingDecision }
 
 // Gives a part the standing decisions that the succession makes of its old collection's.
 fn pass_on_standing(edit tx: Tx, from_id: Int, collection_id: Int, change: Succession) {
+  claim if succeeds {
+    any standing.load_all(_, ids) returned before {
+      ids == [from_id]
+        and (kept_standing(change, before).is_empty()
+          or any save_standing(_, saved_in, kept) returned _ {
+            saved_in == collection_id and kept == kept_standing(change, before)
+          })
+    }
+  }
+
   kept = kept_standing(change, standing.load_all(edit tx, [from_id]))
   if not kept.is_empty() { save_standing(edit tx, collection_id, kept) }
   if not change.giver_stays {
@@ -370,6 +389,18 @@ fn pass_on_standing(edit tx: Tx, from_id: Int, collection_id: Int, change: Succe
 }
 
 fn kept_standing(change: Succession, before: standing.BySubject) -> List<Kept> {
+  claim every _, each in before {
+    every party_id, after in change.standing(each) {
+      result.has(Kept { party_id, standing: after })
+    }
+  }
+
+  claim every kept in result {
+    any _, each in before {
+      change.standing(each).get(kept.party_id) == some(kept.standing)
+    }
+  }
+
   before.values().flat_map(each => {
     change.standing(each).map((party_id, after) => Kept { party_id, standing: after })
   })

@@ -139,6 +139,15 @@ pub fn load_all(edit tx: Tx, collection_ids: [Int]) -> BySubject {
 }
 
 fn by_subject(rows: [Stood]) -> BySubject {
+  // None is left out, or counted for another collection, user, purpose or party.
+  claim every each in rows {
+    result.get(each.subject) is some(standing) and standing.has(each.party_id)
+  }
+
+  claim every subject, by_party in result {
+    every party_id, standing in by_party { rows.has(Stood { subject, party_id, standing }) }
+  }
+
   var found = BySubject()
   for each in rows {
     found.get_or_insert(each.subject, Map()).put(each.party_id, each.standing)

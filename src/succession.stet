@@ -117,9 +117,39 @@ fn Succession.inherited_standing(self, standing: StandingDecisions) -> StandingD
   if given is some(theirs) and is_stricter(theirs, own) { theirs } else { own }
 }
 
+// Whether `kept` objects if `earlier` did, and either objects or ends no later.
+spec fn holds_back_as_much(kept: StandingDecision, earlier: StandingDecision) -> Bool {
+  kept.decision is :refused | :not_granted_before
+    or (earlier.decision is :approved | :granted_before
+      and if earlier.until is some(end) {
+        kept.until is some(own_end) and own_end <= end
+      } else {
+        true
+      })
+}
+
 // Returns the standing decisions that a part has afterward, about one user and purpose. Each has
 // the id of the one that it came from.
 pub fn Succession.standing(self, standing: StandingDecisions) -> StandingDecisions {
+  // Only the recipient's changes, and a giver that leaves has none.
+  claim every id: Int {
+    if id != @recipient {
+      result.get(id) == if id == @giver and not @giver_stays { none } else { standing.get(id) }
+    }
+  }
+
+  // The recipient is left approving nothing, and refusing just what it had refused itself.
+  claim result.get(@recipient)?.decision is not some(:approved)
+  claim (result.get(@recipient)?.decision is some(:refused))
+    == (@before.has(@recipient) and standing.get(@recipient)?.decision is some(:refused))
+
+  // It holds back at least what either of the two did.
+  claim every id in [@giver, @recipient] {
+    if @before.has(id) and standing.get(id) is some(earlier) {
+      result.get(@recipient) is some(kept) and holds_back_as_much(kept, earlier)
+    }
+  }
+
   var after = copy standing
   if not @giver_stays { _ = after.swap_remove(@giver) }
   match @inherited_standing(standing) {
@@ -228,6 +258,51 @@ pub proof fn never_widens_new_requests(change: Succession, purpose: Purpose, cov
   claim if consent.joint(change.custodians(), purpose, Map(), change.covers(covers)) is :allowed {
     consent.joint(change.before, purpose, Map(), covers) is :allowed
   }
+
+  after = change.custodians()
+  covered = change.covers(covers)
+  if consent.joint(after, purpose, Map(), covered) is :allowed {
+    prove after[change.recipient].consent(purpose, none, covered.by(change.recipient)) is :allowed
+    prove every id, custodian in change.before {
+      custodian.consent(purpose, none, covers.by(id)) is :allowed
+    } by {
+      if id != change.giver and id != change.recipient {
+        prove after.get(id) == some(custodian) and covered.by(id) == covers.by(id)
+      }
+    }
+  }
+}
+
+// Nor does it let a use outlast an `until`. Whether that comes before the transfer or after it, the
+// use is then only open if its custodian, or the recipient in the giver's place, had approved it.
+pub proof fn keeps_every_end(
+  change: Succession,
+  id: Int,
+  purpose: Purpose,
+  decisions: Decisions,
+  covers: Covers,
+  later: Moment,
+) {
+  require change.before.has(id)
+  require covers.on_item.get(id) is some(own) and own.until is some(end) and end <= later
+
+  spec heir = if id == change.giver and not change.giver_stays { change.recipient } else { id }
+  claim if consent.joint(
+    change.custodians(),
+    purpose,
+    change.decisions(purpose, decisions, covers),
+    Covers { ..change.covers(covers), now: later },
+  ) is :allowed {
+    change.before.has(heir) and decisions.get(heir) is some(:approved)
+  }
+
+  after = change.custodians()
+  decided = change.decisions(purpose, decisions, covers)
+  covered = Covers { ..change.covers(covers), now: later }
+  if consent.joint(after, purpose, decided, covered) is :allowed {
+    prove after[heir].consent(purpose, decided.get(heir), covered.by(heir)) is :allowed
+    prove decided.get(heir) is some(:approved)
+  }
 }
 
 // Whether `kept` is what's left of these decisions when a use is withdrawn and asked for again.
@@ -269,6 +344,12 @@ pub proof fn never_widens_asking_again(
     ) is :allowed
     prove every id, custodian in change.before {
       custodian.consent(purpose, kept_before.get(id), covers.by(id)) is :allowed
+    } by {
+      if id != change.giver and id != change.recipient {
+        prove after.get(id) == some(custodian)
+          and kept_after.get(id) == kept_before.get(id)
+          and covered.by(id) == covers.by(id)
+      }
     }
   }
 }

@@ -174,6 +174,32 @@ fn Use.status(self, custodians: Custodians, decisions: Decisions, stood: BySubje
   claim (result is :allowed)
     == (@is_live and consent.joint(custodians, @purpose, decisions, @covers(stood)) is :allowed)
 
+  // Nothing gets this user past a custodian's refusal, in the item's collection or its record's.
+  claim every subject, by_party in stood {
+    if (subject.user_id, subject.purpose) == (@user_id, @purpose)
+        and (subject.collection_id == @collection_id
+          or subject.collection_id == @record_collection_id) {
+      every id, each in by_party {
+        if custodians.has(id) and each.decision is :refused { result is not :allowed }
+      }
+    }
+  }
+
+  // Nor past a custodian's `until`, unless that custodian has approved this very use.
+  claim every subject, by_party in stood {
+    if (subject.collection_id, subject.user_id, subject.purpose)
+        == (@collection_id, @user_id, @purpose) {
+      every id, each in by_party {
+        if custodians.has(id)
+            and each.until is some(end)
+            and end <= @read_at
+            and result is :allowed {
+          decisions.get(id) is some(:approved)
+        }
+      }
+    }
+  }
+
   if not @is_live { return :withdrawn }
   match consent.joint(custodians, @purpose, decisions, @covers(stood)) {
     :allowed => :allowed
