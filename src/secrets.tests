@@ -65,8 +65,8 @@ fn Actor.add_document(self, collection: Int, title: Str, content: Str) -> Reply 
   @post("/collections/{collection}/items", body.finish())
 }
 
-// These three secrets share a test because each test is slow. A leak of any one of them fails it.
-test "only a custodian learns an item's content, who else uses it and what's kept beside it" {
+// These four secrets share a test because each test is slow. A leak of any one of them fails it.
+test "only a custodian learns an item's content, who else uses it, what's kept beside it and a reason" {
   set_time_limit(10m)
   two_worlds.run(with_server, worlds => {
     cast = assemble()
@@ -79,12 +79,14 @@ test "only a custodian learns an item's content, who else uses it and what's kep
       clients([cast.giver, cast.user, cast.claimant, cast.named, cast.mistaken]),
       () => {
         letter = iwi.add_document(papers, "Letter", "Where the burial caves are")
+        _ = iwi.refuse_all(papers, cast.user, "publication", "He misquoted us")
         _ = iwi.add_recording(cast.collection, "Karakia")
         _ = iwi.decide(ana.ask(cast.record, "publication"), "approved")
         letter
       },
       () => {
         letter = iwi.add_document(papers, "Letter", "Nothing")
+        _ = iwi.refuse_all(papers, cast.user, "publication")
         _ = iwi.decide(ana.ask(iwi.add_recording(spare, "Birds"), "cultural"), "refused")
         letter
       },
@@ -92,6 +94,7 @@ test "only a custodian learns an item's content, who else uses it and what's kep
 
     cast.tie_to(added.text_at("id"))
     _ = cast.user.try_ask(cast.record, "publication")
+    expect cast.user.try_ask(added.text_at("id"), "publication").text_at("status") == "refused"
   })
 }
 
@@ -144,6 +147,7 @@ test "a giver that has left learns nothing of what becomes of a record" {
       claim_id = cast.claimant.get("/claims").int_at("items.0.id")
       expect cast.claimant.delete("/claims/{claim_id}").status() == 204
       cast.iwi.restrict(cast.collection, ["cultural"], ["Not near food."])
+      _ = cast.iwi.refuse_all(cast.collection, cast.user, reason: "He misquoted us")
       accepted = cast.named.accept(onward)
       expect accepted.int_at("handed_over") == 1
       accepted

@@ -1,11 +1,11 @@
 // Long random histories through the real server. After each step this looks for the harms that
 // NOTES.md rules out, going only by what was sent and what the server shows. It calls none of the
-// rules, and has its own plain version of where a record goes.
+// rules, and has its own plain versions of where a record goes and what a standing decision does.
 import json { Json }
 import keys
 import random
-import server/scenarios
-import ./scene { Actor, enrol, test_keys, with_server }
+import server/scenarios { wait }
+import ./scene { Actor, Standing, enrol, test_keys, with_server }
 
 with scenarios
 with Keys, keys.KeyChecks = test_keys()
@@ -52,6 +52,7 @@ data World {
   claims: Map<(Int, Int), (Int, Bool)> = Map(),
   names: Map<(Int, Int), List<Int>> = Map(),            // By record and custodian.
   sent_ask_first: Map<(Int, Int), List<Text>> = Map(),  // By custodian and item.
+  standing: Map<(Int, Int, Text), Standing> = Map(),    // By custodian, collection and purpose.
   open_offers: List<Offer> = [],
   step: Int = 0,
 
@@ -60,11 +61,13 @@ data World {
   overlaps: Int = 0,
   stale_offers: Int = 0,
   pauses: Int = 0,
+  merges: Int = 0,  // These two only come with standing decisions.
+  ends: Int = 0,
 }
 
 // ## What the server shows
 
-data SeenAnswer is Json { party_id: Int, consent: Text, decision: Text? }
+data SeenAnswer is Json { party_id: Int, consent: Text, decision: Text?, until: Moment? }
 
 data SeenUse is Json {
   id: Int,
@@ -300,7 +303,9 @@ fn World.accept(edit self, offer: Offer, outcomes: Map<Text, Text>) {
     }
   }
 
+  @pass_on_standing(ends, after, offer.giver, offer.recipient)
   @held = after
+  @check_standing()
 }
 
 data SeenReport is Json { use_id: Int, was_allowed: Bool, consent: Text }
@@ -322,7 +327,19 @@ fn World.check_reopened(self, offer: Offer, outcomes: Map<Text, Text>, before: [
     answer = now.custodians.first_where(each => each.party_id == offer.recipient)
       else panic("the recipient is a custodian")
     reports.push(SeenReport { use_id: now.id, was_allowed, consent: answer.consent })
-    if was_allowed and @stances.get((offer.recipient, now.purpose)) is some(:allows) {
+    if before[at].custodians.any(
+      each => each.party_id == offer.giver and each.consent != "allowed"
+    ) {
+      expect answer.decision == "not_granted_before" or answer.decision == "refused"
+    }
+
+    is_held_back =
+      [offer.giver, offer.recipient].any(id => @holds_back(id, @item_of(now), now.purpose))
+    had_approval = @standing_on(offer.recipient, @item_of(now), now.purpose)?.decision == "approved"
+    if was_allowed
+        and @stances.get((offer.recipient, now.purpose)) is some(:allows)
+        and not is_held_back
+        and not had_approval {
       expect now.status == "allowed"
     }
   }
@@ -375,12 +392,177 @@ fn World.pass_on_verdicts(edit self, item: Int, after: Held, giver: Int, recipie
   for purpose in purposes {
     theirs = (giver, item, copy purpose)
     own = (recipient, item, copy purpose)
+    is_reopened = @verdicts.get(theirs) is some(:withheld) and @reopens(giver, item, purpose)
     if @verdicts.get(theirs) is some(:refused | :withheld)
+        and not is_reopened
         and @verdicts.get(own) is not some(:refused) {
       @verdicts.put(own, :withheld)
     }
 
     if not after.custodians.has(giver) { _ = @verdicts.swap_remove(theirs) }
+  }
+}
+
+// ## Standing decisions
+
+fn World.standing_on(self, custodian: Int, item: Int, purpose: Str) -> Standing? {
+  @standing.get((custodian, @held[item].collection_id, copy purpose))
+}
+
+// Whether the custodian has this decision in the item's collection, or in its record's.
+fn World.says(self, custodian: Int, item: Int, purpose: Str, decision: Str) -> Bool {
+  [item, @items[item].record].any(at => @standing_on(custodian, at, purpose)?.decision == decision)
+}
+
+fn World.has_ended(self, custodian: Int, item: Int, purpose: Str) -> Bool {
+  @standing_on(custodian, item, purpose) is some(own)
+    and own.until is some(end)
+    and end <= Clock.now()
+}
+
+fn World.reopens(self, custodian: Int, item: Int, purpose: Str) -> Bool {
+  @standing_on(custodian, item, purpose) is some(own) and own.reopen
+}
+
+fn World.holds_back(self, custodian: Int, item: Int, purpose: Str) -> Bool {
+  @has_ended(custodian, item, purpose) or @says(custodian, item, purpose, "not_granted_before")
+}
+
+// An `until` is on the half hour, and time passes by the hour, so none comes during a step.
+fn World.decide_for_all(edit self) {
+  item = @rng.below(@items.size)
+  (holder, purpose) = (@any_custodian(item), copy purposes[@rng.below(2)])
+  var sent = Standing {
+    party_id: holder.id,
+    user_id: @user.id,
+    purpose,
+    decision: "refused",
+    reason: "Step {@step}",
+  }
+
+  if @rng.below(3) > 0 {
+    sent.decision = "approved"
+    sent.reopen = @rng.below(2) == 0
+    if @rng.below(3) > 0 { sent.until = Clock.now() + 30m + 1h * @rng.below(3) }
+  }
+
+  collection_id = @held[item].collection_id
+  reopen = if sent.reopen { some(true) } else { none }
+  reply =
+    holder.try_stand(collection_id, @user, sent.decision, purpose, sent.reason, sent.until, reopen)
+  is_against = sent.decision == "approved" and @stances.get((holder.id, purpose)) is some(:refuses)
+  expect reply.status() == if is_against { 409 } else { 200 }
+  if not is_against { @standing.put((holder.id, collection_id, purpose), sent) }
+}
+
+data ListedStanding is Json { id: Int, party_id: Int, purpose: Text }
+
+// In a joint collection, it may try another custodian's.
+fn World.remove_standing(edit self) {
+  item = @rng.below(@items.size)
+  (holder, collection_id) = (@any_custodian(item), @held[item].collection_id)
+  page = holder.get("/collections/{collection_id}/standing-decisions")
+  listed = json.decode<List<ListedStanding>>(page.json_at("items"))
+  if listed.is_empty() { return }
+
+  chosen = listed[@rng.below(listed.size)]
+  is_own = chosen.party_id == holder.id
+  expect holder.delete("/standing-decisions/{chosen.id}").status() == if is_own { 204 } else { 404 }
+  if is_own {
+    _ = @standing.swap_remove((holder.id, collection_id, chosen.purpose))
+  }
+}
+
+// What NOTES.md says that each item's collection has after a transfer.
+fn World.pass_on_standing(edit self, ends: [Str], after: [Held], giver: Int, recipient: Int) {
+  var standing = Map<(Int, Int, Text), Standing>()
+  for item, held in after {
+    for id, _ in held.custodians {
+      for purpose in purposes {
+        var candidates = List<Standing>()
+        if @standing_on(id, item, purpose) is some(own) { candidates.push(own) }
+        if id == recipient and is_move(ends[item]) {
+          if @standing_on(giver, item, purpose) is some(given) {
+            decision = if given.decision == "refused" {
+              "not_granted_before"
+            } else {
+              given.decision[..]
+            }
+
+            candidates.push(Standing { ..copy given, party_id: recipient, decision })
+          }
+
+          for edit each in candidates {
+            if each.decision == "approved" { each.decision = "granted_before" }
+            each.reopen = false
+          }
+        }
+
+        if candidates.size == 2 { @merges += 1 }
+        strictest = candidates.sorted_by(
+          each => (
+            each.decision != "refused",
+            each.decision != "not_granted_before",
+            each.until is none,
+            each.until else Moment.epoch(),
+          )
+        )
+        if strictest.first() is some(kept) { standing.put((id, held.collection_id, purpose), kept) }
+      }
+    }
+  }
+
+  @standing = standing
+}
+
+fn World.check_standing(self) {
+  for collection_id, item in Map.of(
+    List.filled_by(@held.size, at => at),
+    at => (@held[at].collection_id, at),
+  ) {
+    listed = @holder(@custodians(item)[0]).standing(collection_id)
+    expect Map.of(listed, each => ((each.party_id, collection_id, each.purpose), each))
+      == Map.of_pairs(@standing.filter_map((key, each) => if key.1 == collection_id {
+        some((key, each))
+      } else {
+        none
+      }))
+  }
+}
+
+// The six rules of consent in NOTES.md, going by the decision on the use that the server shows.
+fn World.consent(self, answer: SeenAnswer, item: Int, purpose: Str) -> Str {
+  (id, decision) = (answer.party_id, answer.decision else "")
+  stance = @stances.get((id, copy purpose)) else :asks
+  if stance is :refuses or decision == "refused" or @says(id, item, purpose, "refused") {
+    return "refused"
+  }
+
+  if decision == "approved" { return "allowed" }
+  if @has_ended(id, item, purpose) { return "awaiting" }
+  if decision == "not_granted_before" or @says(id, item, purpose, "not_granted_before") {
+    if not @reopens(id, item, purpose) { return "awaiting" }
+  }
+
+  if @standing_on(id, item, purpose)?.decision == "approved" { return "allowed" }
+  is_asked = @held[item].custodians[id].ask_first.has(purpose) and decision != "granted_before"
+  if stance is :allows and not is_asked { "allowed" } else { "awaiting" }
+}
+
+fn World.check_answers(edit self) {
+  for each in @live_uses() {
+    item = @item_of(each)
+    for answer in each.custodians {
+      expect answer.consent == @consent(answer, item, each.purpose)
+      expect answer.until
+        == (if @standing_on(answer.party_id, item, each.purpose) is some(own) {
+          own.until
+        } else {
+          none
+        })
+
+      if @has_ended(answer.party_id, item, each.purpose) { @ends += 1 }
+    }
   }
 }
 
@@ -535,8 +717,16 @@ fn World.check_open_uses(self) {
     for id, restricted in @held[item].custodians {
       stance = @stances.get((id, each.purpose)) else :asks
       verdict = @verdicts.get((id, item, each.purpose))
-      expect stance is not :refuses and verdict is not some(:refused | :withheld)
+      expect stance is not :refuses and verdict is not some(:refused)
+      expect not @says(id, item, each.purpose, "refused")
       if verdict is some(:approved) { continue }
+
+      expect not @has_ended(id, item, each.purpose)
+      if verdict is some(:withheld) or @says(id, item, each.purpose, "not_granted_before") {
+        expect @reopens(id, item, each.purpose)
+      }
+
+      if @standing_on(id, item, each.purpose)?.decision == "approved" { continue }
 
       if @sent_ask_first.get((id, item)) is some(listed) { expect not listed.has(each.purpose) }
       is_inherited =
@@ -643,6 +833,29 @@ fn World.has_reached_every_case(self) -> Bool {
   @moves >= 4 and @overlaps > 0 and @stale_offers > 0 and @pauses > 0
 }
 
+fn World.take_step(edit self) {
+  match @rng.below(23) {
+    0..=2 => @ask_or_withdraw()
+    3..=4 => @change_conditions()
+    5..=7 => @decide()
+    8..=9 => @claim_or_withdraw()
+    10..=11 => @restrict()
+    12 => @rename_or_transcribe()
+    13..=15 => @make_offers()
+    16 => @refuse_withdrawn()
+    17 => @pause_inherited()
+    else => @answer_offer()
+  }
+}
+
+fn World.check_all(edit self) {
+  @check_open_uses()
+  @check_refusals()
+  @check_answers()
+  @check_awaiting()
+  @check_lists(@holders[@step % @holders.size])
+}
+
 test "no history loses a custodian or term, widens access, settles a claim or shows the wrong rows" {
   set_time_limit(5m)
   seed = each(1..=12)
@@ -651,25 +864,33 @@ test "no history loses a custodian or term, widens access, settles a claim or sh
     while world.step < 80 or not world.has_reached_every_case() {
       world.step += 1
       expect world.step <= 300
-      match world.rng.below(23) {
-        0..=2 => world.ask_or_withdraw()
-        3..=4 => world.change_conditions()
-        5..=7 => world.decide()
-        8..=9 => world.claim_or_withdraw()
-        10..=11 => world.restrict()
-        12 => world.rename_or_transcribe()
-        13..=15 => world.make_offers()
-        16 => world.refuse_withdrawn()
-        17 => world.pause_inherited()
-        else => world.answer_offer()
-      }
-
-      world.check_open_uses()
-      world.check_refusals()
-      world.check_awaiting()
-      world.check_lists(world.holders[world.step % world.holders.size])
+      world.take_step()
+      world.check_all()
     }
 
     expect world.read_held() == world.held
+  })
+}
+
+test "nor does one with standing decisions, which are made, removed, inherited and outlived" {
+  set_time_limit(5m)
+  seed = each(1..=6)
+  with_server(() => {
+    var world = new_world(seed)
+    while world.step < 80 or world.moves < 4 or world.merges == 0 or world.ends == 0 {
+      world.step += 1
+      expect world.step <= 300
+      match world.rng.below(12) {
+        0..=4 => world.decide_for_all()
+        5 => world.remove_standing()
+        6 => wait(1h)
+        else => {}
+      }
+
+      world.take_step()
+      world.check_all()
+    }
+
+    world.check_standing()
   })
 }
