@@ -1,8 +1,10 @@
 # Returning Records to Communities
 
-An HTTP service, on Postgres, that transfers collections from institutions to the communities that they concern. SPEC.md is the brief. NOTES.md has the detailed rules, and an open question.
+An HTTP service, on Postgres, that transfers collections from institutions to the communities that they concern. SPEC.md is the brief. NOTES.md has the detailed rules, and the open questions.
 
 A custodian names the communities that each record concerns, and offers each community its part of a collection. When a community accepts, the service divides the collection, moves the records with their transcripts and descriptions, and lists the existing uses that need a new decision. A record that concerns several communities is held jointly, and a contested one stays where it is.
+
+A custodian answers each use, or makes a *standing decision* about all of one user's uses of a collection for a purpose. An approval may have an end, and a refusal also covers the records' transcripts and descriptions, wherever they're kept. A transfer passes on refusals and ends, but never an approval.
 
 ## Running it
 
@@ -67,6 +69,9 @@ Each takes a bearer token. A list returns `items`, and a `next` to pass as `?aft
 | `PUT /uses/:id/decision` | Custodian | `decision`: approved or refused. Refusing a withdrawn use refuses the user's latest request |
 | `GET /uses/:id/content` | User | The item and its terms, while the use is allowed |
 | `DELETE /uses/:id` | User | Withdraws it |
+| `PUT /collections/:id/standing-decisions` | Custodian | `user_id`, `purpose`, `decision` and an optional `reason`. An approval may have `until`, and `reopen` to open what's `not_granted_before`. It replaces the caller's earlier one |
+| `GET /collections/:id/standing-decisions` | Custodian | Every custodian's, with `party_id` and `decided_at` |
+| `DELETE /standing-decisions/:id` | Custodian | Removes its own |
 
 - **Kinds of item:** a recording, document or image is a *record*. A transcript or description belongs to one.
 - **Purposes:** cultural, research, teaching, exhibition, publication, commercial, ai_training.
@@ -77,18 +82,27 @@ Each takes a bearer token. A list returns `items`, and a `next` to pass as `?aft
 A proof knows which rows a statement was given and what was done with those that it returned. It can't see what the statement does in Postgres, so each of these stops there.
 
 **Proved, of uses:**
-- A use is allowed exactly when every custodian consents. A custodian's refusal always stands. It only consents by its own approval, or to a purpose that its own conditions allow.
-- The route that gives a user an item's content first finds an allowed use that is the caller's own, and is of that item. The use is judged by the custodians that were loaded for the item's collection, and the decisions that were loaded for that use. The content comes with all of those custodians' terms.
+- A use is allowed exactly when every custodian consents. A custodian's refusal always stands. It only consents by its own approval, of the use or a standing one, or to a purpose that its own conditions allow.
+- The route that gives a user an item's content first finds an allowed use that is the caller's own, and is of that item. The use is judged by the custodians that were loaded for the item's collection, the decisions that were loaded for that use, and the standing decisions that were loaded for its user and purpose. The content comes with all of those custodians' terms.
+
+**Proved, of standing decisions:**
+- No use is allowed while a custodian has a standing refusal of that user and purpose, in the item's collection or its record's.
+- Once a custodian's `until` has come, a use that it covers is only allowed if that custodian has approved that very use.
+- Until then, a standing approval leaves nothing awaiting its custodian, except what's `not_granted_before`. That only opens by `reopen`, or by an approval of that very use.
+- A transfer leaves the recipient with no standing approval, and keeps its own refusal. It holds back at least what either it or the giver did, by an objection or by an end that's no later. Other custodians' decisions are unchanged, and a giver that leaves has none.
+- After a transfer, a use that an `until` covered is closed from that moment on, unless its custodian had approved that very use. For a giver that has left, the recipient's earlier approval counts instead.
+
+Finding the record's collection and the standing decisions, and reading the clock, are only tested. So are the routes that make, list and remove them, the 409s, which `reason` is kept, and the statement that copies them to a part.
 
 **Proved, of `ask_first`:**
 - A request that sends it always goes on to drop the sender's inherited grants, for that collection and those purposes. One that leaves it out drops none. Which rows that removes, and saving the list, are only tested.
-- With no inherited grant, only the custodian's own approval counts for a purpose in its list. No transfer that it stays through gives it such a grant, or takes the purpose out.
-- Dropping a grant never opens a use. The use awaits the custodian while the purpose is in the list, unless its conditions refuse it, and otherwise stands as it did.
+- With no inherited grant, only the custodian's own approval, of the use or a standing one, counts for a purpose in its list. No transfer that it stays through gives it such a grant, or takes the purpose out.
+- Dropping a grant never opens a use. The use awaits the custodian while the purpose is in the list, unless it's refused or has a standing approval, and otherwise stands as it did.
 
 **Proved, of what a transfer does to custodians and uses:**
-- A use that's allowed after a transfer was allowed before it. So was a newcomer's request, and so was asking again after a withdrawal, given that this keeps just the objections.
+- A use that's allowed after a transfer was allowed before it. So was a request that hadn't been made yet, whatever standing decisions cover it, and so was asking again after a withdrawal, given that this keeps just the objections.
 - What the giver didn't allow stays closed until the recipient decides, even if the recipient's conditions later allow the purpose.
-- When a new custodian comes, an allowed use goes on, waits or stops according to that custodian's conditions.
+- When a new custodian comes, an allowed use goes on, waits or stops according to that custodian's conditions. It also waits under an inherited `not_granted_before`, or an `until` that has come.
 - A transfer adds only its recipient, and removes at most its giver.
 - No term is lost. The giver's are in the restrictions that are saved for the recipient.
 
@@ -100,19 +114,20 @@ A proof knows which rows a statement was given and what was done with those that
 
 **Proved, of an acceptance:**
 - Only the recipient of an open offer moves anything. Each item that's placed to move is moved with its part of its collection, and no other item is.
-- The custodians that are inserted for each part are exactly those that the rules above give. So are the decisions, for every use that was loaded for that part's items.
+- The custodians that are inserted for each part are exactly those that the rules above give. So are the decisions, for every use that was loaded for that part's items, going by standing decisions that were read before any part moved.
+- The standing decisions that are sent to be saved for each part are exactly what those rules make of the ones that were loaded for its collection.
 
 Finding an offer's records, their claims and whether they've changed, and giving a transcript its record's outcome, are only tested.
 
 **Checked at every acceptance,** by reading the rows back before the commit: the recipient holds each item that moved, and the giver has left just those that were handed over. Each live use of them is in the transfer's report, and none still has the decision of a giver that has left.
 
-**Checked by the database at every commit:** every collection, and so every item, has a custodian. Each custodian of an item either added it or accepted a transfer of it. A transcript or description has the same custodians as its record.
+**Checked by the database at every commit:** every collection, and so every item, has a custodian. Each custodian of an item either added it or accepted a transfer of it. A transcript or description has the same custodians as its record. Only a collection's custodians have standing decisions there.
 
 **Only tested:**
-- **Who sees what.** One test tries every route as a stranger. Four play a scene twice, with different secrets, one of them a claim's statement, and compare every reply to a user, a claimant, a named community, the recipient of a withdrawn offer and a giver that has left. They allow for two things that NOTES.md describes: ids that count up, and what a past giver keeps or can learn by asking for a use. They don't compare how long a reply takes.
-- **What awaits a custodian.** The list of uses is compared with the rule of consent in each of its cases.
-- **Writes that overlap.** The proofs go by the rows that an acceptance loaded, and locks keep those from changing before it commits. A script holds an acceptance at its commit and sends each kind of write. One that's answered meanwhile has to be honoured, and a stranger's mustn't make it start again. It also overlaps a refusal with asking again, and `ask_first` with decisions on the uses that it pauses.
+- **Who sees what.** One test tries every route as a stranger. Four play a scene twice, with different secrets, among them a claim's statement and a standing decision's reason, and compare every reply to a user, a claimant, a named community, the recipient of a withdrawn offer and a giver that has left. They allow for three things that NOTES.md describes: ids that count up, what a user can tell from a standing decision about it, and what a past giver keeps or can learn by asking for a use. They don't compare how long a reply takes.
+- **What awaits a custodian.** The list of uses is compared with the rule of consent in each of its cases, under every pair of standing decisions on an item and its record.
+- **Writes that overlap.** The proofs go by the rows that an acceptance loaded, and locks keep those from changing before it commits. A script holds an acceptance at its commit and sends each kind of write. One that's answered meanwhile has to be honoured, and a stranger's mustn't make it start again. It also overlaps a refusal with asking again, a standing refusal with a request, and `ask_first` with decisions on the uses that it pauses.
 - **Refusals.** Refusing a withdrawn use reaches the user's latest, and asking again doesn't shake that off.
 - **How collections are divided,** which part keeps the id, and that a restriction which is left out stays as it is.
 
-The tests include random histories, with restrictions, terms, and offers that overlap or go stale. There are also races, crashes during an acceptance, and transfers of 10,000 and 30,000 items through the built program, the second while others are writing. Accepting 300,000 items, run by hand, took about a minute, and pausing their 300,000 uses took two seconds.
+The tests include random histories, with restrictions, terms, standing decisions, and offers that overlap or go stale. There are also races, crashes during an acceptance, and transfers of 10,000 and 30,000 items through the built program, the first with 2,000 standing decisions and the second while others are writing. Run by hand, accepting 150,000 items took 40 seconds, and so did 100,000 items with 100,000 standing decisions. Pausing 300,000 uses took two seconds. Accepting 300,000 items needs more temporary space than the tests' Postgres allows.
