@@ -1,8 +1,8 @@
 # Notes
 
 ## Open questions
-- **Should a giver's `until` end a use that the recipient had already approved?** It doesn't. If two custodians hold an item, one by a standing approval with an `until` and the other by approving that very use, the use closes at the `until`. If the first hands its share to the second before then, the use stays open, since rule 12 accepts any custodian's approval.
-- **Should an `until` outlast the stricter decision that it was merged with?** It doesn't. A recipient that would have two decisions keeps one, so if it keeps a `refused` or a `not_granted_before`, the other's `until` is gone. Removing the one that it kept counts as removing both, and an inherited use can then go on with no end.
+- **Should filing an item elsewhere lift an `until` on its uses?** It doesn't. A filed item goes by its new collection's standing decisions in place of the old one's, but rule 12 says that a use which an `until` covered stays closed after it. So the uses that the item already has keep that end, even one that's still to come, and even under a standing approval in the new collection.
+- **Should an inherited use go on when its item is filed under an `ask_first` that the custodian sent?** It doesn't. An item's decisions come with it, but rule 9 says that only the custodian's own approval counts there. So the use is paused, as it would have been if the item had been there when the list was sent.
 
 ## Rules that must always hold
 1. Every item always has at least one custodian.
@@ -18,6 +18,8 @@
 11. While a custodian has a standing refusal, that user opens nothing that it covers for that purpose, however they ask.
 12. After an `until`, a use that it covered opens only if a custodian has approved that very use, or has replaced or removed that decision. No transfer changes that.
 13. Only custodians ever see a standing decision's `reason`.
+14. Filing an item in another collection never changes who holds it.
+15. A custodian's refusal of one particular use goes with the item, wherever it's filed.
 
 ## Other rules
 **Parties**
@@ -26,12 +28,21 @@
 - Uses, claims, transfers, collections and standing decisions are numbered in order across the whole service. So a party can tell how many others were made between its own, though not by whom or of what.
 
 **Items**
-- Whoever adds an item is its first custodian. An item can't be edited or deleted.
+- Whoever adds an item is its first custodian. An item can be filed in another collection, but can't be edited or deleted.
 - There's no public catalogue. An item's id is random, and any party that has been told it can ask for a use, or if it's a community, make a claim.
 - Joint custodians can't add a transcript or description, since the others would become its custodians without accepting it.
 - An item's content is text: the item itself, or where the original is kept. A request that adds one may have 2 MB.
 - Every custodian can read an item's content. A community that it concerns, or that it's offered to, sees its title and kind, but not its content.
 - A transcript or description may be in another collection than its record. Concerns and claims go on the record, but each item needs its own use.
+
+**Filing an item in another collection**
+- The caller has to hold both the item and the collection (404), and hold both alone (409 `held_jointly`). After that, naming the collection that the item is in changes nothing.
+- Only that item moves, so a record's transcripts and descriptions stay where they are. A collection that's left empty stays too, with its restrictions and standing decisions.
+- The item keeps its id, `added_at`, uses, decisions, concerns and claims, and its place in an open offer. It goes by the new collection's restrictions and standing decisions in place of the old one's, so it leaves behind inherited terms and standing refusals too.
+- Its `granted_before` uses are paused if their purpose is in an `ask_first` that the custodian sent for the new collection. They go on past one that it only inherited. Filing the item back doesn't restore the grant.
+- Older versions didn't record which lists were sent. A purpose in one of their lists counts as sent, unless that collection still had a `granted_before` use for it at the upgrade.
+- Each use that the item has, even a withdrawn one, keeps the `until` that covered it, and so does asking for it again. It's shown in each custodian's answer, and the earliest counts. The old collection's approval is left behind, and so is its `until` for anyone who hadn't asked.
+- Replacing or removing the decision that the `until` came from lifts it. Once the item or that decision's collection has left in a transfer, or the item has been shared, only approving the use opens it.
 
 **Uses**
 - A purpose that a custodian's conditions neither allow nor refuse needs its decision, on the use or a standing one. So does one in the collection's `ask_first`. A new party allows nothing without being asked.
@@ -66,7 +77,7 @@
 - Only a community can receive a transfer. It has the records that named the community when the offer was made.
 - A record is held back if the giver has since changed whom it names, or added a transcript or description. The rest still moves, and what's held back needs a new offer. If nothing can move, the acceptance is refused and the offer stays open.
 - While an acceptance runs, a write to its records, their collections, or either party's conditions or token waits, and then counts as coming after it. So a giver's late refusal doesn't reach what has left. After five seconds the write gets 503, and can be sent again.
-- While the database checks its rules at the end of an acceptance, nobody can add a collection or an item, or make or answer an offer. With 300,000 items, some of those writes get 503.
+- While the database checks its rules at the end of an acceptance, nobody can add a collection, add or file an item, or make or answer an offer. With 300,000 items, some of those writes get 503.
 - A collection that moves whole keeps its id. Otherwise the part that stays keeps it, and each part that moves becomes a new collection with the same title, and has `divided_from`.
 - If all of a collection's items move, some handed over and some shared, the shared part keeps the id and gets no `divided_from`. A transfer never leaves an empty collection behind.
 - The giver stays a custodian while it names itself, or a community that doesn't hold the record yet. Once it leaves, it no longer sees the item or its uses. It keeps its transfer's two lists as they stood at the acceptance, with the items' ids, titles and outcomes, and how each use stood.
@@ -76,7 +87,8 @@
 - A use that the giver allowed at the acceptance is marked `granted_before`, and goes on while the recipient's conditions allow its purpose, whatever it inherited in `ask_first`, unless a standing decision holds it back. One that the giver had refused, even after it was withdrawn, or hadn't answered, or whose `until` had come, is marked `not_granted_before`, and awaits the recipient's decision.
 - When a collection is divided, each custodian keeps its standing decisions on every part that it still holds. Those on a new part have new ids. A giver that leaves a part has none there.
 - On each part that moves, the recipient inherits the giver's standing decisions, with their `reason`, `until` and `decided_at`. A refusal becomes `not_granted_before`. An approval becomes `granted_before`, which approves and reopens nothing, but keeps the end. Those two pass on unchanged.
-- If the recipient already held the part, its own standing approvals there become `granted_before` too. Of two for one user and purpose it keeps the stricter: `refused`, then `not_granted_before`, then the earlier end, then its own.
+- If the recipient already held the part, its own standing approvals there become `granted_before` too. Of two for one user and purpose it keeps the stricter: `refused`, then `not_granted_before`, then the earlier end, then its own. The other's `until` is gone, so removing the one that it kept counts as removing both.
+- A use that the recipient had already approved itself stays open past the `until` of a giver that has left.
 - The recipient of a withdrawn offer no longer sees its items, but keeps the collection's title. One that declined an offer still sees the items' titles too.
 
 **Claims**
