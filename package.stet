@@ -8,5 +8,6 @@ limits src/main.stet
   // One file says which rows a statement can reach. Plain SQL can reach any.
   only src/access may use server/tables
   only src/uses may use src/access.item_to_open
+  only src/filing may use src/access.refile
   only src/handover may use src/access.for_handover
   nobody may use db.unchecked

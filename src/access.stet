@@ -101,6 +101,18 @@ pub fn lock_collection(me: Party, edit tx: Tx, id: Int) -> LockedCollection {
   }
 }
 
+// Takes them in the order of their ids, as an acceptance does, and returns them as they were given.
+pub fn lock_two_collections(
+  me: Party,
+  edit tx: Tx,
+  one: Int,
+  other: Int,
+) -> (LockedCollection, LockedCollection) {
+  lower = lock_collection(me, edit tx, min(one, other))
+  higher = lock_collection(me, edit tx, max(one, other))
+  if one <= other { (lower, higher) } else { (higher, lower) }
+}
+
 // ## Parties
 
 pub type Parties {}
@@ -208,6 +220,20 @@ pub fn items_to_add(me: Party, collection: LockedCollection) -> sql.Writable<Ite
   Items.rows().restrict_to("""
     collection_id = {collection.id}
       and collection_id in (select custody.collection_id from {own_custody(me)})
+    """)
+}
+
+// For two collections that have the same custodians. package.stet lets only filing.stet call this.
+pub fn refile(
+  edit tx: Tx,
+  record: LockedRecord,
+  id: ItemId,
+  from: LockedCollection,
+  to: LockedCollection,
+) {
+  tx.must_change("""
+    update {Items.rows()} set collection_id = {to.id}
+    where id = {id} and record_id = {record.id} and collection_id = {from.id}
     """)
 }
 

@@ -15,6 +15,7 @@ import ./collections
 import ./concerns
 import ./conditions
 import ./database
+import ./filing
 import ./handover
 import ./items
 import ./parties
@@ -31,6 +32,7 @@ fn add_routes(edit router: http.Router<Text>) {
   parties.add_routes(edit router)
   collections.add_routes(edit router)
   items.add_routes(edit router)
+  filing.add_routes(edit router)
   conditions.add_routes(edit router)
   uses.add_routes(edit router)
   standing.add_routes(edit router)

@@ -96,6 +96,7 @@ fn set_up_customer(name: Str) -> Customer {
   permission = json.object().put("user_id", user.id).put("purpose", "commercial").put("note", "")
   _ = archive.post("/items/{records[2]}/permissions", permission.finish())
   _ = iwi.try_claim(records[1])
+  archive.file(records[2], archive.start_collection("{name} field notes"))
   _ = archive.approve_all(tapes, user, "{name} project", Clock.now() + 24h, reopen: true)
   _ = archive.refuse_all(tapes, iwi, "teaching", "{name} dispute")
 

@@ -82,6 +82,14 @@ pub fn Actor.add_transcript(self, collection: Int, title: Str, source: Str) -> T
   @try_add(collection, "transcript", title, source).text_at("id")
 }
 
+pub fn Actor.try_file(self, item: Str, collection: Int) -> Reply {
+  @put("/items/{item}/collection", json.object().put("collection_id", collection).finish())
+}
+
+pub fn Actor.file(self, item: Str, collection: Int) {
+  expect @try_file(item, collection).status() == 204
+}
+
 pub fn Actor.set_conditions(self, allowed: [Str], refused: [Str] = [], terms: [Str] = []) {
   body = json.object().put("allowed", allowed).put("refused", refused).put("terms", terms)
   expect @put("/conditions", body.finish()).status() == 204
@@ -226,3 +234,30 @@ pub fn Actor.custodians(self, item: Str) -> List<Int> {
 }
 
 pub fn Actor.collection_of(self, item: Str) -> Int { @get("/items/{item}").int_at("collection_id") }
+
+data Numbered is Json { id: Int }
+data NumberedPage is Json { items: List<Numbered>, next: Text? }
+
+// Returns the ids of the uses that await this custodian, from every page.
+pub fn Actor.awaiting(self) -> List<Int> {
+  var ids = List<Int>(), after = ""
+  loop {
+    page = json.decode<NumberedPage>(@get("/uses?awaiting=true&after={after}").body)
+    ids.extend(page.items.map(each => each.id))
+    after = page.next else return ids
+  }
+}
+
+pub fn Actor.until_in(self, use_id: Int) -> Moment? {
+  json.decode<List<ShownAnswer>>(@get("/uses/{use_id}").json_at("custodians"))[0].until
+}
+
+data ShownAnswer is Json { until: Moment? }
+
+// Names these communities for the records, and has the first accept them.
+pub fn Actor.give(self, records: [Str], named: [Actor]) -> Reply {
+  for record in records { @name(record, named.map(each => each.id)) }
+  accepted = named[0].accept(@offer(@collection_of(records[0]), named[0]))
+  expect accepted.status() == 200
+  accepted
+}

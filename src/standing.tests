@@ -117,25 +117,6 @@ test "the list of standing decisions is paged" {
 
 // ## What they cover
 
-data Numbered is Json { id: Int }
-data NumberedPage is Json { items: List<Numbered>, next: Text? }
-
-// Returns the ids of the uses that await this custodian, from every page.
-fn Actor.awaiting(self) -> List<Int> {
-  var ids = List<Int>(), after = ""
-  loop {
-    page = json.decode<NumberedPage>(@get("/uses?awaiting=true&after={after}").body)
-    ids.extend(page.items.map(each => each.id))
-    after = page.next else return ids
-  }
-}
-
-fn Actor.until_in(self, use_id: Int) -> Moment? {
-  json.decode<List<ShownAnswer>>(@get("/uses/{use_id}").json_at("custodians"))[0].until
-}
-
-data ShownAnswer is Json { until: Moment? }
-
 test "a standing refusal covers a record's transcript, however the user asks, until it's removed" {
   with_server(() => {
     (iwi, tom, tapes) = set_up()
@@ -214,14 +195,6 @@ test "a standing approval ends at its until, except for a use that was itself ap
 
 fn three_parties() -> (Actor, Actor, Actor) {
   (enrol("Archive", "institution"), enrol("Iwi", "community"), enrol("Hapū", "community"))
-}
-
-// Names these communities for the records, and has the first accept them.
-fn Actor.give(self, records: [Str], named: [Actor]) -> Reply {
-  for record in records { @name(record, named.map(each => each.id)) }
-  accepted = named[0].accept(@offer(@collection_of(records[0]), named[0]))
-  expect accepted.status() == 200
-  accepted
 }
 
 test "a recipient inherits standing decisions, and passes them on unchanged" {

@@ -83,9 +83,10 @@ class World:
         for each in (self.archive, self.iwi):
             ok(each, "PUT", "/conditions", conditions(allowed=["research", "teaching"]))
 
-        self.tapes, self.papers, self.spare = (
+        self.tapes, self.papers, self.spare, boxes = (
             ok(self.archive, "POST", "/collections", {"title": title})["id"]
-            for title in ("Tapes", "Papers", "Spare"))
+            for title in ("Tapes", "Papers", "Spare", "Boxes"))
+        self.photo = ok(*self.add(boxes, "image", "Photo"))["id"]
         self.hui = ok(*self.add(self.tapes, "recording", "Hui"))["id"]
         self.words = ok(*self.add(self.papers, "transcript", "Words", self.hui))["id"]
         self.study = ok(*self.ask("research"))["id"]
@@ -141,6 +142,9 @@ class World:
         item = {"kind": kind, "title": title, "content": "", "source_id": source}
         return self.archive, "POST", f"/collections/{collection}/items", item
 
+    def file(self, item, collection, custodian=None):
+        return custodian or self.archive, "PUT", f"/items/{item}/collection", {"collection_id": collection}
+
     def ask(self, purpose, item=None):
         return self.tom, "POST", f"/items/{item or self.hui}/uses", {"purpose": purpose, "note": ""}
 
@@ -192,6 +196,10 @@ WRITES = {
     "set only the terms": lambda w: w.restrict_only(w.archive, extra_terms=["No films."]),
     "add a record": lambda w: w.add(w.tapes, "recording", "Haka"),
     "add a transcript": lambda w: w.add(w.spare, "transcript", "Minutes", w.hui),
+    "file the record elsewhere": lambda w: w.file(w.hui, w.spare),
+    "file the record with its transcript": lambda w: w.file(w.hui, w.papers),
+    "file the transcript with its record": lambda w: w.file(w.words, w.tapes),
+    "file another beside it": lambda w: w.file(w.photo, w.tapes),
     "name": lambda w: w.name(w.hapu_id),
     "claim": lambda w: w.claim(w.hapu, is_sole=True),
     "withdraw a claim": lambda w: (w.iwi, "DELETE", f"/claims/{w.own_claim}"),
@@ -317,6 +325,7 @@ with running():
         ["ask after withdrawing", "refuse a withdrawn use", "refuse a replaced use"], 2)
     pairs += itertools.permutations(["set only ask_first", "set only the terms"])
     pairs += itertools.permutations(["replace a standing refusal", "remove a standing refusal"])
+    pairs += itertools.permutations([each for each in WRITES if each.startswith("file the")], 2)
     for first, second in dict.fromkeys(pairs):
         for is_mixed in (False, True) if "accept" in (first, second) else (True,):
             overlapping_writes_end_as_they_would_one_at_a_time(first, second, is_mixed=is_mixed)

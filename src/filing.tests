@@ -1,0 +1,190 @@
+import keys
+import tasks
+import server/scenarios { wait }
+import ./scene { Actor, enrol, test_keys, with_server }
+
+with scenarios
+with Keys, keys.KeyChecks = test_keys()
+
+// Returns the iwi, which allows research, a user, and two collections that the iwi holds.
+fn set_up() -> (Actor, Actor, Int, Int) {
+  iwi = enrol("Iwi", "community")
+  iwi.set_conditions(["research"])
+  (iwi, enrol("Tom", "user"), iwi.start_collection("Tapes"), iwi.start_collection("Tapu"))
+}
+
+data ListedItem is Json { id: Text }
+
+fn Actor.items_in(self, collection: Int) -> List<Text> {
+  listed = @get("/items?collection_id={collection}").json_at("items")
+  json.decode<List<ListedItem>>(listed).map(each => each.id)
+}
+
+test "a filed item goes by its new collection's restrictions, in place of the old one's" {
+  with_server(() => {
+    (iwi, tom, tapes, tapu) = set_up()
+    (karakia, haka) = (iwi.add_recording(tapes, "Karakia"), iwi.add_recording(tapes, "Haka"))
+    iwi.restrict(tapu, ["research"], ["Not near food."])
+    (first, second) = (tom.ask(karakia, "research"), tom.ask(haka, "research"))
+    for id in [first, second] { expect tom.status_of(id) == "allowed" }
+    added_at = iwi.get("/items/{karakia}").text_at("added_at")
+
+    wait(1h)
+    iwi.file(karakia, tapu)
+    expect iwi.collection_of(karakia) == tapu
+    expect iwi.get("/items/{karakia}").text_at("added_at") == added_at
+    expect iwi.items_in(tapu) == [karakia] and iwi.items_in(tapes) == [haka]
+    expect tom.status_of(first) == "awaiting" and iwi.awaiting() == [first]
+    expect not tom.can_open(first) and tom.status_of(second) == "allowed"
+
+    _ = iwi.decide(first, "approved")
+    expect tom.terms(first) == ["Not near food."]
+    iwi.file(karakia, tapes)
+    expect tom.terms(first).is_empty()
+  })
+}
+
+test "decisions on an item's uses go with it, and asking again doesn't shake off a refusal" {
+  with_server(() => {
+    (iwi, tom, tapes, tapu) = set_up()
+    hui = iwi.add_recording(tapes, "Hui")
+    (study, lesson) = (tom.ask(hui, "research"), tom.ask(hui, "teaching"))
+    _ = iwi.decide(study, "refused")
+    _ = iwi.decide(lesson, "approved")
+
+    iwi.file(hui, tapu)
+    expect tom.status_of(study) == "refused" and tom.status_of(lesson) == "allowed"
+    expect tom.delete("/uses/{study}").status() == 204
+    again = tom.ask(hui, "research")
+    expect tom.status_of(again) == "refused"
+
+    // Nor does a standing approval where it's filed.
+    _ = iwi.approve_all(tapes, tom, reopen: true)
+    iwi.file(hui, tapes)
+    expect tom.status_of(again) == "refused" and not tom.can_open(again)
+  })
+}
+
+test "only that item moves, and a collection that's left empty stays" {
+  with_server(() => {
+    (iwi, tom, tapes, tapu) = set_up()
+    (ana, hui) = (enrol("Ana", "user"), iwi.add_recording(tapes, "Hui"))
+    words = iwi.add_transcript(tapes, "Words", hui)
+    ids = [tom.ask(hui, "research"), tom.ask(words, "research")]
+    for id in ids { expect tom.status_of(id) == "allowed" }
+    _ = iwi.refuse_all(tapu, tom)
+
+    iwi.file(hui, tapu)
+    expect iwi.items_in(tapes) == [words]
+    for id in ids { expect tom.status_of(id) == "refused" }
+    for item in [hui, words] { expect ana.status_of(ana.ask(item, "research")) == "allowed" }
+
+    iwi.file(words, tapu)
+    expect iwi.items_in(tapes).is_empty() and iwi.get("/collections").int_at("items.0.id") == tapes
+  })
+}
+
+test "a standing decision stays with its collection, even an empty one" {
+  with_server(() => {
+    (iwi, tom, tapes, tapu) = set_up()
+    hui = iwi.add_recording(tapu, "Hui")
+    (study, lesson) = (tom.ask(hui, "research"), tom.ask(hui, "teaching"))
+    _ = iwi.refuse_all(tapu, tom)
+    expect iwi.try_stand(tapu, tom, "approved", "teaching").status() == 200
+    iwi.restrict(tapu, ["cultural"], ["Not near food."])
+    (restrictions, standing) =
+      (iwi.get("/collections/{tapu}/restrictions").body, iwi.standing(tapu))
+
+    iwi.file(hui, tapes)
+    expect tom.status_of(study) == "allowed" and tom.status_of(lesson) == "awaiting"
+    expect iwi.get("/collections/{tapu}/restrictions").body == restrictions
+    expect iwi.standing(tapu) == standing and iwi.standing(tapes).is_empty()
+
+    iwi.file(hui, tapu)
+    expect tom.status_of(study) == "refused" and tom.status_of(lesson) == "allowed"
+  })
+}
+
+test "a filed record keeps its concerns, its claims and its place in an open offer" {
+  with_server(() => {
+    (archive, iwi) = (enrol("Archive", "institution"), enrol("Iwi", "community"))
+    (tapes, reels) = (archive.start_collection("Tapes"), archive.start_collection("Reels"))
+    (hui, birds) = (archive.add_recording(tapes, "Hui"), archive.add_recording(reels, "Birds"))
+    archive.name(hui, [iwi.id])
+    offer = archive.offer(tapes, iwi)
+    made = iwi.try_claim(hui).int_at("id")
+
+    archive.file(hui, reels)
+    for each in [archive, iwi] { expect each.get("/claims").int_at("items.0.id") == made }
+    expect iwi.get("/records-about-us").text_at("items.0.id") == hui
+
+    accepted = iwi.accept(offer)
+    expect ["handed_over", "shared", "held_back"].map(key => accepted.int_at(key)) == [1, 0, 0]
+    expect iwi.get("/transfers/{offer}/items").text_at("items.0.outcome") == "handed_over"
+    expect iwi.custodians(hui) == [iwi.id] and archive.custodians(birds) == [archive.id]
+    expect archive.items_in(reels) == [birds]
+  })
+}
+
+test "an item that's filed in an offered collection isn't part of the offer" {
+  with_server(() => {
+    (iwi, _, tapes, tapu) = set_up()
+    hapu = enrol("Hapū", "community")
+    (hui, karakia) = (iwi.add_recording(tapes, "Hui"), iwi.add_recording(tapu, "Karakia"))
+    for record in [hui, karakia] { iwi.name(record, [hapu.id]) }
+    offer = iwi.offer(tapes, hapu)
+
+    iwi.file(karakia, tapes)
+    expect hapu.accept(offer).int_at("handed_over") == 1
+    expect iwi.custodians(karakia) == [iwi.id] and iwi.items_in(tapes) == [karakia]
+  })
+}
+
+test "nothing is filed into or out of a joint collection" {
+  with_server(() => {
+    (iwi, _, tapes, own) = set_up()
+    hapu = enrol("Hapū", "community")
+    (hui, haka) = (iwi.add_recording(tapes, "Hui"), iwi.add_recording(own, "Haka"))
+    _ = iwi.give([hui], [hapu, iwi])
+
+    for (item, collection) in [(hui, own), (haka, tapes), (hui, tapes)] {
+      reply = iwi.try_file(item, collection)
+      expect reply.status() == 409 and reply.text_at("code") == "held_jointly"
+    }
+
+    expect iwi.try_file(hui, hapu.start_collection("Theirs")).status() == 404
+    expect hapu.try_file(haka, tapes).status() == 404
+    expect iwi.collection_of(hui) == tapes and iwi.custodians(hui) == [iwi.id, hapu.id]
+    expect iwi.collection_of(haka) == own and iwi.custodians(haka) == [iwi.id]
+  })
+}
+
+test "the caller has to hold both the item and the collection" {
+  with_server(() => {
+    (iwi, tom, tapes, _) = set_up()
+    hapu = enrol("Hapū", "community")
+    (hui, theirs) = (iwi.add_recording(tapes, "Hui"), hapu.start_collection("Theirs"))
+
+    for collection in [theirs, 999, -1] { expect iwi.try_file(hui, collection).status() == 404 }
+    for collection in [theirs, tapes] {
+      for each in [hapu, tom] { expect each.try_file(hui, collection).status() == 404 }
+    }
+
+    expect iwi.try_file("00000000-0000-4000-8000-000000000000", tapes).status() == 404
+    expect iwi.put("/items/{hui}/collection", "\{}").status() == 400
+    iwi.file(hui, tapes)
+    expect iwi.collection_of(hui) == tapes
+  })
+}
+
+test "two items can be filed in each other's collections at once" {
+  with_server(() => {
+    (iwi, _, tapes, tapu) = set_up()
+    (hui, haka) = (iwi.add_recording(tapes, "Hui"), iwi.add_recording(tapu, "Haka"))
+    simulate(only: [], () => {
+      _ = tasks.all(() => iwi.file(hui, tapu), () => iwi.file(haka, tapes))
+    })
+
+    expect iwi.items_in(tapu) == [hui] and iwi.items_in(tapes) == [haka]
+  })
+}
