@@ -189,7 +189,7 @@ pub data Holding is Row { collection_id: Int, party_id: Int, custodian: Custodia
 // reached in another way.
 pub fn holdings() -> sql.Rows<Holding> {
   """
-    select collection_id, party_id, ask_first, extra_terms, allowed, refused, terms
+    select collection_id, party_id, ask_first, sent_ask_first, extra_terms, allowed, refused, terms
     from {Custody.rows()} join {Parties.rows()} on party.id = custody.party_id
     """
 }
@@ -285,9 +285,9 @@ pub fn own_decisions(me: Party, _: LockedRecord) -> sql.Writable<UseDecisions, s
 }
 
 // Makes these purposes' uses that are `granted_before` for the caller into requests that it hasn't
-// answered. Only an acceptance adds such a grant, and that needs the collection's lock, so no
-// record is locked. It has to be one statement: Postgres then looks again at a row that the caller
-// is deciding on meanwhile, and leaves it.
+// answered. Only an acceptance or filing an item brings such a grant, and those need the
+// collection's lock, so no record is locked. It has to be one statement: Postgres then looks again
+// at a row that the caller is deciding on meanwhile, and leaves it.
 pub fn drop_inherited_grants(
   edit tx: Tx,
   me: Party,
@@ -299,6 +299,22 @@ pub fn drop_inherited_grants(
     where party_id = {me.id} and decision = 'granted_before' and use_id in (
       select item_use.id from {Uses.rows()} join {Items.rows()} on item.id = item_use.item_id
       where item.collection_id = {collection.id} and item_use.purpose = any({purposes}::text[]))
+    """)
+}
+
+// The same for one item, without going through the rest of its collection.
+pub fn drop_grants_of_item(
+  edit tx: Tx,
+  me: Party,
+  record: LockedRecord,
+  id: ItemId,
+  purposes: [Purpose],
+) {
+  tx.execute("""
+    delete from {own_decisions(me, record)}
+    where decision = 'granted_before' and use_id in (
+      select item_use.id from {Uses.rows()}
+      where item_use.item_id = {id} and item_use.purpose = any({purposes}::text[]))
     """)
 }
 

@@ -69,7 +69,10 @@ fn set_restrictions(me: Party, edit tx: Tx, id: Int, new: NewRestrictions) {
   collection = access.lock_collection(me, edit tx, id)
   custody = access.custody_to_change(me, collection)
   if new.ask_first is some(purposes) {
-    tx.must_change("update {custody} set ask_first = {without_repeats(purposes)}::text[]")
+    listed = without_repeats(purposes)
+    tx.must_change(
+      "update {custody} set ask_first = {listed}::text[], sent_ask_first = {listed}::text[]"
+    )
 
     // An inherited use goes on past an inherited list, but not past one that its custodian sent.
     access.drop_inherited_grants(edit tx, me, collection, purposes)
@@ -98,7 +101,7 @@ pub fn load_custodians(edit tx: Tx, collection_ids: [Int]) -> Map<Int, Custodian
 // they're to be shown or inherited.
 pub fn load_custodians_without_terms(edit tx: Tx, collection_ids: [Int]) -> Map<Int, Custodians> {
   by_collection(tx.all<Holding>("""
-    select collection_id, party_id, allowed, refused, ask_first,
+    select collection_id, party_id, allowed, refused, ask_first, sent_ask_first,
       array[]::text[] as terms, array[]::text[] as extra_terms
     from {access.holdings()} holding
     where collection_id = any({collection_ids}) order by party_id

@@ -26,7 +26,12 @@ pub data Conditions is Json, Row {
 // What a custodian adds to its conditions for one collection.
 pub data Restrictions is Json, Row { ask_first: List<Purpose>, extra_terms: List<Text> }
 
-pub data Custodian is Row { conditions: Conditions, restrictions: Restrictions }
+// `sent_ask_first` is the list that it last sent itself, without what it has inherited.
+pub data Custodian is Row {
+  conditions: Conditions,
+  restrictions: Restrictions,
+  sent_ask_first: List<Purpose>,
+}
 
 // A custodian's word on one use. Until it has given its own, it may have the last custodian's.
 pub type Decision = approved | refused | granted_before | not_granted_before

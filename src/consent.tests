@@ -2,6 +2,7 @@ fn custodian(take allowed: List<Purpose>, take refused: List<Purpose> = []) -> C
   Custodian {
     conditions: Conditions { allowed, refused, terms: [] },
     restrictions: Restrictions { ask_first: [], extra_terms: [] },
+    sent_ask_first: [],
   }
 }
 

@@ -233,5 +233,27 @@ pub Migrations is db.Schema {
           foreign key (collection_id, party_id) references custody deferrable initially deferred
         """,
     ),
+
+    // An older build wouldn't record a list that it's sent, so it must not start.
+    db.step(
+      "add_sent_ask_first",
+      "alter table custody add sent_ask_first text[] not null default array[]::text[]",
+    ).block_rollback(),
+
+    // Sending a purpose drops its inherited grants, so one that still has any wasn't sent. Any
+    // other may have been.
+    db.step(
+      "fill_sent_ask_first",
+      """
+        update custody set sent_ask_first = array(
+          select listed from unnest(ask_first) listed
+          except select item_use.purpose
+          from item join item_use on item_use.item_id = item.id
+            join decision on decision.use_id = item_use.id
+          where item.collection_id = custody.collection_id and item_use.state <> 'replaced'
+            and decision.party_id = custody.party_id and decision.decision = 'granted_before')
+        where cardinality(ask_first) > 0
+        """,
+    ),
   ]
 }

@@ -7,6 +7,7 @@ import server/http
 import server/verbs { Verbs }
 import ./access { ItemId, Party }
 import ./collections
+import ./conditions
 import ./items
 
 pub fn add_routes(edit router: http.Router<Text>) {
@@ -29,4 +30,8 @@ fn file_item(me: Party, edit tx: Tx, id: ItemId, new: Destination) {
 
   if from.id == to.id { return }
   access.refile(edit tx, record, id, from, to)
+
+  // Under an `ask_first` that the custodian sent, only its own approval counts.
+  own = conditions.load_custodians_without_terms(edit tx, [to.id])[to.id][me.id]
+  access.drop_grants_of_item(edit tx, me, record, id, own.sent_ask_first)
 }

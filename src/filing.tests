@@ -1,6 +1,11 @@
 import keys
+import sql
 import tasks
+import server/db { Schema }
 import server/scenarios { wait }
+import server/test_db
+import ./database
+import ./main
 import ./scene { Actor, enrol, test_keys, with_server }
 
 with scenarios
@@ -186,5 +191,99 @@ test "two items can be filed in each other's collections at once" {
     })
 
     expect iwi.items_in(tapu) == [hui] and iwi.items_in(tapes) == [haka]
+  })
+}
+
+// ## Inherited uses
+
+// An archive that allows nothing unasked permits a use, and hands its recording over. So the iwi
+// inherits the use, and a collection with every purpose in `ask_first`. Returns the item and the
+// use.
+fn Actor.inherit(self, user: Actor, title: Str) -> (Text, Int) {
+  archive = enrol("Archive of {title}", "institution")
+  record = archive.add_recording(archive.start_collection(title), title)
+  study = archive.permit(user, record, "research")
+  _ = archive.give([record], [self])
+  expect user.status_of(study) == "allowed"
+  (record, study)
+}
+
+test "an inherited use is paused when it's filed under an ask_first that its custodian sent" {
+  with_server(() => {
+    (iwi, tom, _, tapu) = set_up()
+    ((hui, study), (haka, approved)) = (iwi.inherit(tom, "Hui"), iwi.inherit(tom, "Haka"))
+    (waiata, untouched) = iwi.inherit(tom, "Waiata")
+    _ = iwi.decide(approved, "approved")
+    iwi.ask_first(tapu, ["research"])
+
+    for item in [hui, haka] { iwi.file(item, tapu) }
+    expect iwi.awaiting() == [study] and not tom.can_open(study)
+    expect tom.can_open(approved) and tom.can_open(untouched)
+
+    // The pause ends as any other does, and is only for the purposes that were sent.
+    iwi.ask_first(tapu, ["teaching"])
+    expect tom.can_open(study)
+    iwi.file(waiata, tapu)
+    expect tom.get("/uses/{untouched}").text_at("custodians.0.decision") == "granted_before"
+  })
+}
+
+test "inherited uses go on when they're gathered under an inherited ask_first" {
+  with_server(() => {
+    (iwi, tom, _, _) = set_up()
+    ((hui, _), (haka, study)) = (iwi.inherit(tom, "Hui"), iwi.inherit(tom, "Haka"))
+    gathered = iwi.collection_of(hui)
+    expect iwi.put("/collections/{gathered}/restrictions", `{"extra_terms":[]}`).status() == 204
+
+    iwi.file(haka, gathered)
+    expect tom.can_open(study) and iwi.awaiting().is_empty()
+    expect enrol("Ana", "user").try_ask(haka, "research").text_at("status") == "awaiting"
+  })
+}
+
+test "a list still counts as sent after its collection is divided, shared and handed back" {
+  with_server(() => {
+    (iwi, tom, tapes, _) = set_up()
+    hapu = enrol("Hapū", "community")
+    (karakia, _) = (iwi.add_recording(tapes, "Karakia"), iwi.add_recording(tapes, "Birds"))
+    iwi.ask_first(tapes, ["research"])
+    _ = iwi.give([karakia], [hapu, iwi])
+    _ = hapu.give([karakia], [iwi])
+
+    (hui, study) = iwi.inherit(tom, "Hui")
+    expect iwi.collection_of(karakia) != tapes
+    iwi.file(hui, iwi.collection_of(karakia))
+    expect tom.status_of(study) == "awaiting"
+  })
+}
+
+test "an older version's list counts as sent, but for the purposes that still have a grant" {
+  old_steps = database.Migrations.steps[..19]
+  old_rows: List<Sql> = [
+    "insert into party (name, kind) values ('Iwi', 'community'), ('Tom', 'user')",
+    """
+      with added as (insert into collection (title) values ('Tapes'), ('Tapu') returning id)
+      insert into custody (collection_id, party_id, ask_first)
+      select id, 1, array['research', 'teaching'] from added
+      """,
+    """
+      insert into item (collection_id, kind, title, content, added_by)
+      values (1, 'recording', 'Hui', '', 1)
+      """,
+    """
+      insert into item_use (item_id, user_id, purpose, note)
+      select id, 2, unnest(array['research', 'teaching']), '' from item
+      """,
+    """
+      insert into decision
+      select id, 1, case purpose when 'research' then 'granted_before' else 'approved' end
+      from item_use
+      """,
+  ]
+
+  test_db.run(main.main, old_steps, inserts: old_rows, scene: () => {
+    sent =
+      test_db.rows("select collection_id || ' ' || unnest(sent_ask_first) from custody order by 1")
+    expect sent.map(row => row[0] else "") == ["1 teaching", "2 research", "2 teaching"]
   })
 }

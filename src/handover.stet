@@ -342,7 +342,12 @@ fn set_apart(edit tx: Tx, from_id: Int, item_ids: [ItemId]) -> Int {
   id
 }
 
-data NewCustody is Row { collection_id: Int, party_id: Int, restrictions: Restrictions }
+data NewCustody is Row {
+  collection_id: Int,
+  party_id: Int,
+  restrictions: Restrictions,
+  sent_ask_first: List<Purpose>,
+}
 
 fn save_custodians(edit tx: Tx, collection_id: Int, change: Succession) {
   // What's saved is just the custodians that the succession gives, with their restrictions.
@@ -352,7 +357,8 @@ fn save_custodians(edit tx: Tx, collection_id: Int, change: Succession) {
         items.has(each)
           == (each.collection_id == collection_id
             and change.custodians().get(each.party_id) is some(custodian)
-            and each.restrictions == custodian.restrictions)
+            and each.restrictions == custodian.restrictions
+            and each.sent_ask_first == custodian.sent_ask_first)
       }
     }
   }
@@ -360,7 +366,12 @@ fn save_custodians(edit tx: Tx, collection_id: Int, change: Succession) {
   custody = access.for_handover().custody
   tx.execute("delete from {custody} where collection_id = {collection_id}")
   _ = tx.insert_all(custody, change.custodians().map((party_id, custodian) => {
-    NewCustody { collection_id, party_id, restrictions: custodian.restrictions }
+    NewCustody {
+      collection_id,
+      party_id,
+      restrictions: custodian.restrictions,
+      sent_ask_first: custodian.sent_ask_first,
+    }
   }))
 }
 

@@ -19,6 +19,7 @@ fn Succession.heir(self) -> Custodian {
   @before.get(@recipient) else Custodian {
     conditions: @recipient_conditions,
     restrictions: Restrictions { ask_first: [], extra_terms: [] },
+    sent_ask_first: [],
   }
 }
 
@@ -43,6 +44,7 @@ fn inherit(heir: Custodian, giver: Custodian) -> Custodian {
       ),
       extra_terms: own.extra_terms + giver.terms().filter(term => not own.extra_terms.has(term)),
     },
+    sent_ask_first: heir.sent_ask_first,
   }
 }
 
@@ -75,6 +77,10 @@ pub fn Succession.custodians(self) -> Custodians {
       result[@recipient].restrictions.ask_first.has(purpose)
     }
   }
+
+  // What it inherits doesn't count as sent, and what it had sent still does.
+  claim result[@recipient].sent_ask_first
+    == if @before.get(@recipient) is some(own) { own.sent_ask_first } else { List<Purpose>() }
 
   var after = copy @before
   if not @giver_stays { _ = after.swap_remove(@giver) }

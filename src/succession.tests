@@ -6,6 +6,7 @@ fn allowing(take allowed: List<Purpose>, take terms: List<Text> = []) -> Custodi
   Custodian {
     conditions: Conditions { allowed, refused: [], terms },
     restrictions: Restrictions { ask_first: [], extra_terms: [] },
+    sent_ask_first: [],
   }
 }
 

@@ -199,6 +199,7 @@ const every_stance = Custodian {
     terms: [],
   },
   restrictions: Restrictions { ask_first: [:research, :exhibition, :commercial], extra_terms: [] },
+  sent_ask_first: [],
 }
 
 data Listed is Json { id: Int }

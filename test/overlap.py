@@ -120,7 +120,7 @@ class World:
                 from item_use join i on i.id = item_id),
               t as (select transfer.*, (who, state) as which from transfer join p on p.id = recipient_id)
             select ('party', who, allowed, refused, terms)::text from p
-            union all select ('custody', which, who, ask_first, extra_terms)::text
+            union all select ('custody', which, who, ask_first, sent_ask_first, extra_terms)::text
               from custody join c on c.id = collection_id join p on p.id = party_id
             union all select ('item', i.title, which)::text from i join c on c.id = collection_id
             union all select ('concern', p.who, named.who)::text
@@ -299,6 +299,16 @@ def a_standing_refusal_covers_what_it_overlaps(is_refusal_first):
         assert ok(world.tom, "GET", f"/uses/{asked[1]['id']}")["status"] == "refused"
 
 
+def a_sent_ask_first_pauses_what_is_filed_meanwhile(is_filing_first):
+    world = World(is_inherited=True)
+    own = ok(world.iwi, "POST", "/collections", {"title": "Own"})["id"]
+    pause = world.iwi, "PUT", f"/collections/{own}/restrictions", {"ask_first": ["research"]}
+    requests = world.file(world.hui, own, world.iwi), pause
+    replies = overlap(*requests[::1 if is_filing_first else -1])[:2]
+    assert [status for status, _ in replies] == [204, 204]
+    assert ok(world.tom, "GET", f"/uses/{world.study}")["status"] == "awaiting"
+
+
 def a_write_gives_up_on_a_long_acceptance_and_another_acceptance_doesnt():
     world = World(is_mixed=True)
     refuse = lambda: call(*world.refuse(world.study))
@@ -335,6 +345,9 @@ with running():
         for first, second in (("pause", each), (each, "pause")):
             overlapping_writes_end_as_they_would_one_at_a_time(
                 first, second, is_mixed=True, is_inherited=True)
+
+    for is_filing_first in (True, False):
+        a_sent_ask_first_pauses_what_is_filed_meanwhile(is_filing_first)
 
     for write in WRITES:
         a_strangers_write_neither_waits_for_an_acceptance_nor_makes_it_start_again(write)
