@@ -362,6 +362,46 @@ pub fn standing_decisions() -> sql.Rows<Stood> {
     """
 }
 
+// ## Carried untils
+// An `until` goes on binding the uses that it covered when their item is filed elsewhere. These go
+// by user and purpose, and not by the use's id, so that asking again doesn't shake one off.
+
+pub data CarriedUntil is Row { item_id: ItemId, user_id: Int, purpose: Purpose, until: Moment }
+CarriedUntil is tables.Shared { name = "carried_until" }
+
+// Only show these for a use that the caller has reached in another way.
+pub fn carried_untils() -> sql.Rows<CarriedUntil> { CarriedUntil.rows().read_only() }
+
+pub fn carry_untils(
+  edit tx: Tx,
+  _: LockedRecord,
+  id: ItemId,
+  from: LockedCollection,
+  to: LockedCollection,
+) {
+  // An item that's going back is covered by the decision itself again.
+  tx.execute("""
+    delete from {CarriedUntil.rows()}
+    where item_id = {id} and exists (
+      select 1 from {StandingRows.rows()}
+      where standing_decision.id = carried_until.standing_id
+        and standing_decision.collection_id = {to.id} and standing_decision.until = carried_until.until)
+    """)
+  tx.execute("""
+    insert into {CarriedUntil.rows()} (item_id, user_id, purpose, until, standing_id)
+    select item_use.item_id, item_use.user_id, item_use.purpose, stood.until, stood.id
+    from {Uses.rows()} join {standing_decisions()} stood
+      on (stood.collection_id, stood.user_id, stood.purpose) = ({from.id}, item_use.user_id, item_use.purpose)
+    where item_use.item_id = {id} and item_use.state <> 'replaced' and stood.until is not null
+    """)
+}
+
+// For a standing decision that its custodian has replaced or removed. It has to be one statement:
+// Postgres then waits for an acceptance that's detaching a row, and leaves that row.
+pub fn lift_carried_untils(edit tx: Tx, _: LockedCollection, standing_id: Int) {
+  tx.execute("delete from {CarriedUntil.rows()} where standing_id = {standing_id}")
+}
+
 // ## Concerns
 
 pub data Concern is Row { record_id: ItemId, named_by: Int, community_id: Int }
@@ -490,6 +530,7 @@ pub data EveryRow {
   concerns: sql.Writable<Concern, sql.Everyone>,
   decisions: sql.Writable<UseDecisions, sql.Everyone>,
   standing: sql.Writable<StandingRows, sql.Everyone>,
+  carried_untils: sql.Writable<CarriedUntil, sql.Everyone>,
   transferred_uses: sql.Writable<TransferredUse, sql.Everyone>,
   uses: sql.Rows<Uses>,
   claims: sql.Rows<Claims>,
@@ -507,6 +548,7 @@ pub fn for_handover() -> EveryRow {
     concerns: Concern.rows(),
     decisions: UseDecisions.rows(),
     standing: StandingRows.rows(),
+    carried_untils: CarriedUntil.rows(),
     transferred_uses: TransferredUse.rows(),
     uses: Uses.rows().read_only(),
     claims: Claims.rows().read_only(),

@@ -48,14 +48,30 @@ pub type StandingDecisions = Map<Int, StandingDecision>
 
 // The standing decisions about one use's user and purpose, and the moment at which it's judged.
 // `on_item` are those in its item's collection, and `on_record` those in the collection of the
-// record that the item is, or belongs to.
-pub data Covers { on_item: StandingDecisions, on_record: StandingDecisions, now: Moment }
+// record that the item is, or belongs to. `carried_until` is the earliest end that the use has
+// brought from a collection where its item was filed before. It binds every custodian.
+pub data Covers {
+  on_item: StandingDecisions,
+  on_record: StandingDecisions,
+  carried_until: Moment?,
+  now: Moment,
+}
 
 // One custodian's part of those.
-pub data Cover { on_item: StandingDecision?, on_record: StandingDecision?, now: Moment }
+pub data Cover {
+  on_item: StandingDecision?,
+  on_record: StandingDecision?,
+  carried_until: Moment?,
+  now: Moment,
+}
 
 pub fn Covers.by(self, id: Int) -> Cover {
-  Cover { on_item: @on_item.get(id), on_record: @on_record.get(id), now: @now }
+  Cover {
+    on_item: @on_item.get(id),
+    on_record: @on_record.get(id),
+    carried_until: @carried_until,
+    now: @now,
+  }
 }
 
 // Only a "no" reaches from a record to its transcripts and descriptions in other collections.
@@ -63,7 +79,10 @@ fn Cover.objects(self, objection: Decision) -> Bool {
   @on_item?.decision == some(objection) or @on_record?.decision == some(objection)
 }
 
-pub fn Cover.until(self) -> Moment? { (try @on_item).until }
+pub fn Cover.until(self) -> Moment? {
+  own = (@on_item else return @carried_until).until else return @carried_until
+  if @carried_until is some(carried) { min(own, carried) } else { own }
+}
 
 fn Cover.has_ended(self) -> Bool { @until() is some(end) and end <= @now }
 fn Cover.approves(self) -> Bool { @on_item?.decision is some(:approved) }
@@ -125,7 +144,9 @@ pub fn Custodian.consent(self, purpose: Purpose, decision: Decision?, cover: Cov
   }
 
   // Once an `until` has come, nothing counts but an approval of that very use.
-  spec is_over = cover.on_item is some(own) and own.until is some(end) and end <= cover.now
+  spec is_carried_over = cover.carried_until is some(carried) and carried <= cover.now
+  spec is_over =
+    is_carried_over or (cover.on_item is some(own) and own.until is some(end) and end <= cover.now)
   claim if is_over and result is :allowed { decision is some(:approved) }
 
   // Until then, a standing approval answers every request, but for those that it has to reopen.
@@ -145,6 +166,7 @@ pub fn Custodian.consent(self, purpose: Purpose, decision: Decision?, cover: Cov
   // A request that nobody has looked at gets through just where the custodian said that it may.
   claim if decision is none
       and on_item is none
+      and not is_carried_over
       and on_record is not some(:not_granted_before)
       and result is not :refused {
     (result is :allowed)

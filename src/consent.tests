@@ -7,7 +7,7 @@ fn custodian(take allowed: List<Purpose>, take refused: List<Purpose> = []) -> C
 }
 
 fn uncovered() -> Covers {
-  Covers { on_item: Map(), on_record: Map(), now: Moment.epoch() }
+  Covers { on_item: Map(), on_record: Map(), carried_until: none, now: Moment.epoch() }
 }
 
 test "a jointly held item needs every custodian" {
@@ -50,7 +50,9 @@ test "a standing approval ends at the very moment of its until" {
     (end, Consent.awaiting),
     (end + 1us, Consent.awaiting),
   ] {
-    cover = Cover { on_item: approval, on_record: approval, now }
+    cover = Cover { on_item: approval, on_record: approval, carried_until: none, now }
     expect custodian([:research]).consent(:research, none, cover) == expected
+    carried = Cover { on_item: none, on_record: none, carried_until: end, now }
+    expect custodian([:research]).consent(:research, none, carried) == expected
   }
 }

@@ -255,5 +255,23 @@ pub Migrations is db.Schema {
         where cardinality(ask_first) > 0
         """,
     ),
+
+    // An `until` that covered a use before its item was filed elsewhere. `standing_id` is the
+    // decision whose replacement or removal lifts it, if any. It's no foreign key, since the row
+    // has to outlast a decision that a transfer deletes. An older build would let a user past the
+    // end.
+    db.step(
+      "create_carried_until",
+      """
+        create table carried_until (
+          item_id uuid not null references item,
+          user_id bigint not null references party,
+          purpose text not null,
+          until timestamptz not null,
+          standing_id bigint);
+        create index carried_until_by_use on carried_until (item_id, user_id, purpose);
+        create index carried_until_by_standing on carried_until (standing_id)
+        """,
+    ).block_rollback(),
   ]
 }

@@ -30,6 +30,7 @@ fn file_item(me: Party, edit tx: Tx, id: ItemId, new: Destination) {
 
   if from.id == to.id { return }
   access.refile(edit tx, record, id, from, to)
+  access.carry_untils(edit tx, record, id, from, to)
 
   // Under an `ask_first` that the custodian sent, only its own approval counts.
   own = conditions.load_custodians_without_terms(edit tx, [to.id])[to.id][me.id]

@@ -287,3 +287,141 @@ test "an older version's list counts as sent, but for the purposes that still ha
     expect sent.map(row => row[0] else "") == ["1 teaching", "2 research", "2 teaching"]
   })
 }
+
+// ## Untils
+
+// Tom's research on a recording in the tapes is approved for an hour.
+data Lent {
+  iwi: Actor,
+  tom: Actor,
+  tapes: Int,
+  tapu: Int,
+  hui: Text,
+  study: Int,
+  approval: Int,
+  end: Moment,
+}
+
+fn lend_for_an_hour() -> Lent {
+  (iwi, tom, tapes, tapu) = set_up()
+  (hui, end) = (iwi.add_recording(tapes, "Hui"), Clock.now() + 1h)
+  (study, approval) = (tom.ask(hui, "research"), iwi.approve_all(tapes, tom, until: end))
+  Lent { iwi, tom, tapes, tapu, hui, study, approval, end }
+}
+
+test "a use doesn't outlast its until by being filed elsewhere, before that comes or after" {
+  (is_filed_first, has_approval_there) = (each(true, false), each(true, false))
+  with_server(() => {
+    Lent { iwi, tom, tapu, hui, study, end, .. } = lend_for_an_hour()
+    if has_approval_there {
+      _ = iwi.approve_all(tapu, tom, until: end + 24h, reopen: true)
+    }
+
+    if not is_filed_first { wait(1h) }
+    iwi.file(hui, tapu)
+    expect tom.can_open(study) == is_filed_first and tom.until_in(study) == some(end)
+
+    wait(1h)
+    expect not tom.can_open(study) and iwi.awaiting() == [study]
+    expect tom.delete("/uses/{study}").status() == 204
+    again = tom.ask(hui, "research")
+    expect tom.status_of(again) == "awaiting"
+    _ = iwi.decide(again, "approved")
+    expect tom.can_open(again)
+  })
+}
+
+test "an until only follows the filed item's own uses, even withdrawn ones, and approves nothing" {
+  with_server(() => {
+    Lent { iwi, tom, tapes, tapu, hui, study, .. } = lend_for_an_hour()
+    (haka, words) = (iwi.add_recording(tapes, "Haka"), iwi.add_transcript(tapu, "Words", hui))
+    iwi.set_conditions(["teaching"])
+    iwi.file(hui, tapu)
+    expect tom.status_of(study) == "awaiting"
+
+    iwi.set_conditions(["research", "teaching"])
+    waiata = iwi.add_recording(tapes, "Waiata")
+    _ = tom.ask_and_withdraw(waiata, "research")
+    for item in [haka, waiata] { iwi.file(item, tapu) }
+    wait(1h)
+    others = [
+      tom.try_ask(haka, "research"),
+      tom.try_ask(words, "research"),
+      tom.try_ask(hui, "teaching"),
+      enrol("Ana", "user").try_ask(hui, "research"),
+    ]
+    for reply in others { expect reply.text_at("status") == "allowed" }
+    again = tom.ask(waiata, "research")
+    expect iwi.awaiting() == [study, again]
+  })
+}
+
+test "each carried until counts until its own decision is replaced or removed" {
+  with_server(() => {
+    Lent { iwi, tom, tapes, tapu, hui, study, end, .. } = lend_for_an_hour()
+    second = iwi.approve_all(tapu, tom, until: end + 1h)
+    iwi.file(hui, tapu)
+    iwi.file(hui, iwi.start_collection("Spare"))
+    wait(2h)
+    expect tom.until_in(study) == some(end)
+
+    _ = iwi.approve_all(tapes, tom, until: Clock.now() + 1h)
+    expect tom.until_in(study) == some(end + 1h) and not tom.can_open(study)
+    expect iwi.delete("/standing-decisions/{second}").status() == 204
+    expect tom.until_in(study) is none and tom.can_open(study)
+  })
+}
+
+test "a giver can't lift a carried until from what it has handed over or shared" {
+  is_shared = each(true, false)
+  with_server(() => {
+    Lent { iwi, tom, tapu, hui, study, approval, end, .. } = lend_for_an_hour()
+    hapu = enrol("Hapū", "community")
+    hapu.set_conditions(["research"])
+    iwi.file(hui, tapu)
+    _ = iwi.give([hui], if is_shared { [copy hapu, copy iwi] } else { [copy hapu] })
+    expect tom.can_open(study)
+
+    expect iwi.delete("/standing-decisions/{approval}").status() == 204
+    wait(1h)
+    expect not tom.can_open(study) and tom.until_in(study) == some(end)
+    expect hapu.awaiting() == [study]
+  })
+}
+
+test "a use whose carried until came before the acceptance is marked as not granted" {
+  with_server(() => {
+    Lent { iwi, tom, tapu, hui, study, .. } = lend_for_an_hour()
+    hapu = enrol("Hapū", "community")
+    hapu.set_conditions(["research"])
+    iwi.file(hui, tapu)
+    wait(1h)
+    expect iwi.give([hui], [hapu]).int_at("uses_needing_decision") == 1
+    expect tom.get("/uses/{study}").text_at("custodians.0.decision") == "not_granted_before"
+  })
+}
+
+test "nor is it lifted by handing over the collection that it came from, or by that one's heir" {
+  with_server(() => {
+    Lent { iwi, tom, tapes, tapu, hui, study, .. } = lend_for_an_hour()
+    hapu = enrol("Hapū", "community")
+    iwi.file(hui, tapu)
+    _ = iwi.give([iwi.add_recording(tapes, "Haka")], [hapu])
+    _ = hapu.approve_all(tapes, tom)
+    wait(1h)
+    expect not tom.can_open(study)
+  })
+}
+
+test "an item that's filed back is as it was, so an heir can lift the until that it inherits" {
+  with_server(() => {
+    Lent { iwi, tom, tapes, tapu, hui, study, .. } = lend_for_an_hour()
+    hapu = enrol("Hapū", "community")
+    iwi.file(hui, tapu)
+    iwi.file(hui, tapes)
+    _ = iwi.give([hui], [hapu])
+    _ = hapu.approve_all(tapes, tom)
+    wait(1h)
+    expect tom.can_open(study)
+  })
+}

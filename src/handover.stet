@@ -93,6 +93,7 @@ fn accept(me: Party, edit tx: Tx, id: Int) -> Accepted {
       """)
   }
 
+  detach_carried_untils(edit tx, placed.filter(item => item.outcome.moves).map(item => item.id))
   outset = read_outset(edit tx, placed)
 
   // If nothing of a collection stays behind, the last part to move keeps its id. That's the shared
@@ -208,6 +209,15 @@ fn load_claims(edit tx: Tx, record_ids: [ItemId]) -> Map<ItemId, List<Claim>> {
 
 // ## Moving them
 
+// The giver keeps the standing decisions that these items' untils were carried from. Changing one
+// mustn't open what the recipient holds.
+fn detach_carried_untils(edit tx: Tx, item_ids: [ItemId]) {
+  tx.execute("""
+    update {access.for_handover().carried_untils} set standing_id = null
+    where item_id = any({item_ids}::uuid[]) and standing_id is not null
+    """)
+}
+
 // What covers each use before any part has moved. A record's part may move ahead of its
 // transcript's, and leave the giver with no standing refusal for the transcript's uses to go by.
 data Outset { collection_ids: Map<ItemId, Int>, stood: standing.BySubject, now: Moment }
@@ -227,7 +237,7 @@ fn Outset.covers(self, each: Use) -> Covers {
     purpose: each.purpose,
   }
 
-  standing.covers(@stood, subject, @collection_ids[each.record_id], @now)
+  standing.covers(@stood, subject, @collection_ids[each.record_id], each.carried_until, @now)
 }
 
 spec fn Placed.is_in_part(self, from_id: Int, giver_stays: Bool) -> Bool {
@@ -463,12 +473,16 @@ data Use is Row {
   user_id: Int,
   purpose: Purpose,
   is_live: Bool,
+  carried_until: Moment?,
 }
 
 // Withdrawn uses get new decisions too, since asking again revives their refusals.
 fn load_uses(edit tx: Tx, item_ids: [ItemId]) -> List<Use> {
   tx.all<Use>("""
-    select item_use.id, item_id, record_id, user_id, purpose, state = 'live' as is_live
+    select item_use.id, item_id, record_id, user_id, purpose, state = 'live' as is_live,
+      (select min(carried.until) from {access.carried_untils()} carried
+        where (carried.item_id, carried.user_id, carried.purpose)
+          = (item_use.item_id, item_use.user_id, item_use.purpose)) as carried_until
     from {access.for_handover().uses} join {access.places()} place on place.id = item_use.item_id
     where item_id = any({item_ids}::uuid[]) and state <> 'replaced'
     """)

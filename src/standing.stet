@@ -49,7 +49,7 @@ fn decide(me: Party, edit tx: Tx, id: Int, new: NewStanding) -> Saved {
 
   if new.decision is :approved { conditions.check_can_approve(me, edit tx, id, new.purpose) }
 
-  row.required(tx.execute_one<Saved>("""
+  saved = row.required(tx.execute_one<Saved>("""
     insert into {access.standing_to_change(me, collection)}
       (collection_id, party_id, user_id, purpose, decision, reason, until, reopen)
     values ({id}, {me.id}, {new.user_id}, {new.purpose}, {new.decision.decision}, {new.reason},
@@ -59,6 +59,8 @@ fn decide(me: Party, edit tx: Tx, id: Int, new: NewStanding) -> Saved {
       reopen = excluded.reopen, decided_at = excluded.decided_at
     returning id
     """))
+  access.lift_carried_untils(edit tx, collection, saved.id)
+  saved
 }
 
 // An `until` goes by the database's clock, which all copies of the server share. Unlike `now()`,
@@ -92,6 +94,7 @@ fn remove(me: Party, edit tx: Tx, id: Int) {
   )
   collection = access.lock_collection(me, edit tx, collection_id)
   tx.must_change("delete from {access.standing_to_change(me, collection)} where id = {id}")
+  access.lift_carried_untils(edit tx, collection, id)
 }
 
 // A standing refusal would override the approval, so its custodian has to remove that first.
@@ -161,11 +164,13 @@ pub fn covers(
   loaded: BySubject,
   subject: Subject,
   record_collection_id: Int,
+  carried_until: Moment?,
   now: Moment,
 ) -> Covers {
   Covers {
     on_item: loaded.get(subject) else Map(),
     on_record: loaded.get(Subject { ..subject, collection_id: record_collection_id }) else Map(),
+    carried_until,
     now,
   }
 }

@@ -171,6 +171,7 @@ pub fn Succession.covers(self, covers: Covers) -> Covers {
   Covers {
     on_item: @standing(covers.on_item),
     on_record: @standing(covers.on_record),
+    carried_until: covers.carried_until,
     now: covers.now,
   }
 }
@@ -399,6 +400,7 @@ spec fn was_excepted(cover: Cover) -> Bool {
   cover.on_item?.decision is some(:not_granted_before)
     or cover.on_record?.decision is some(:not_granted_before)
     or (cover.on_item is some(own) and own.until is some(end) and end <= cover.now)
+    or (cover.carried_until is some(end) and end <= cover.now)
 }
 
 // A use that was allowed goes on exactly if the new custodian's own conditions allow its purpose,

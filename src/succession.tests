@@ -15,7 +15,7 @@ fn to_iwi(take before: Custodians, giver: Int, conditions: Conditions) -> Succes
 }
 
 fn uncovered() -> Covers {
-  Covers { on_item: Map(), on_record: Map(), now: Moment.epoch() }
+  Covers { on_item: Map(), on_record: Map(), carried_until: none, now: Moment.epoch() }
 }
 
 test "a generous community doesn't open what the giver kept closed" {

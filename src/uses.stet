@@ -108,6 +108,7 @@ data Use is Row {
   note: Text,
   requested_at: Moment,
   is_live: Bool,
+  carried_until: Moment?,
   read_at: Moment,
 }
 
@@ -118,6 +119,9 @@ fn seen_by(me: Party) -> sql.Rows<Use> {
       profile.name as user_name, now() as read_at,
       (select record.collection_id from {access.places()} record where record.id = place.record_id)
         as record_collection_id,
+      (select min(carried.until) from {access.carried_untils()} carried
+        where (carried.item_id, carried.user_id, carried.purpose)
+          = (item_use.item_id, item_use.user_id, item_use.purpose)) as carried_until,
       (select item.title from {access.held_items(me)} where item.id = item_use.item_id) as item_title
     from {access.visible_uses(me)}
     join {access.places()} place on place.id = item_use.item_id
@@ -150,6 +154,9 @@ fn awaiting(me: Party) -> sql.Rows<UseId> {
       when 'refused' in (decided.decision, on_item.decision, on_record.decision) then false
       when decided.decision = 'approved' then false
       when on_item.until <= now() then true
+      when exists (select 1 from {access.carried_untils()} carried
+        where carried.until <= now() and (carried.item_id, carried.user_id, carried.purpose)
+          = (item_use.item_id, item_use.user_id, item_use.purpose)) then true
       when 'not_granted_before' in (decided.decision, on_item.decision, on_record.decision)
         then on_item.reopen is not true
       when on_item.decision = 'approved' then false
@@ -167,7 +174,7 @@ fn Use.subjects(self) -> List<Subject> {
 }
 
 fn Use.covers(self, stood: BySubject) -> Covers {
-  standing.covers(stood, @subject(@collection_id), @record_collection_id, @read_at)
+  standing.covers(stood, @subject(@collection_id), @record_collection_id, @carried_until, @read_at)
 }
 
 fn Use.status(self, custodians: Custodians, decisions: Decisions, stood: BySubject) -> Status {

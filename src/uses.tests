@@ -231,7 +231,7 @@ test "the uses that await a custodian are those that its consent awaits, in ever
           )
         }
 
-        cover = Cover { on_item: none, on_record: none, now: Clock.now() }
+        cover = Cover { on_item: none, on_record: none, carried_until: none, now: Clock.now() }
         if every_stance.consent(purpose, decision, cover) is :awaiting {
           due.push(Listed { id: live })
         }
@@ -278,6 +278,7 @@ data ShownPage is Json { items: List<Shown>, next: Text? }
 test "the uses that await a custodian follow its consent under every pair of standing decisions" {
   set_time_limit(5m)
   decision = each(Decision.all.map(word => some(word)) + [none])
+  carried_for: Duration? = each(none, some(-1h), some(24h))
   with_server(() => {
     (iwi, hapu) = (enrol("Iwi", "community"), enrol("Hapū", "community"))
     (tapes, papers) = (iwi.start_collection("Tapes"), iwi.start_collection("Papers"))
@@ -290,6 +291,7 @@ test "the uses that await a custodian follow its consent under every pair of sta
 
     // Each pair has a user of its own, who asks for the transcript for every purpose.
     now = Clock.now()
+    carried_until = carried_for.map(left => now + left)
     var due = List<Shown>(), user_id = 100
     for on_item in every_standing(now) {
       for on_record in every_standing(now) {
@@ -300,8 +302,12 @@ test "the uses that await a custodian follow its consent under every pair of sta
         insert_standing(papers, iwi.id, user_id, on_item)
         insert_standing(tapes, iwi.id, user_id, on_record)
         for purpose in Purpose.all {
-          if every_stance.consent(purpose, decision, Cover { on_item, on_record, now })
-              is :awaiting {
+          if every_stance.consent(purpose, decision, Cover {
+            on_item,
+            on_record,
+            carried_until,
+            now,
+          }) is :awaiting {
             due.push(Shown { user_id, purpose })
           }
         }
@@ -316,6 +322,10 @@ test "the uses that await a custodian follow its consent under every pair of sta
       """)
     if decision is some(word) {
       execute("insert into decision select id, {iwi.id}, {word} from item_use")
+    }
+
+    if carried_until is some(end) {
+      execute("insert into carried_until select item_id, user_id, purpose, {end} from item_use")
     }
 
     // Its fellow custodian's refusals don't count.

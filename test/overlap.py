@@ -67,7 +67,8 @@ def overlap(first, second, meanwhile=lambda: None):
 
 class World:
     """An archive has offered the iwi a recording, which Tom is using, and has twice used to teach.
-    It has a standing approval of his teaching, and a standing refusal of his exhibitions.
+    It has a standing approval of his teaching, and a standing refusal of his exhibitions. His research
+    has an `until`, which the recording brought from the boxes.
 
     The recording is handed over with its whole collection, unless that's mixed. Then the collection
     is divided, and the recording is shared until the hapū accepts too. If it's inherited, the iwi
@@ -83,13 +84,15 @@ class World:
         for each in (self.archive, self.iwi):
             ok(each, "PUT", "/conditions", conditions(allowed=["research", "teaching"]))
 
-        self.tapes, self.papers, self.spare, boxes = (
+        self.tapes, self.papers, self.spare, self.boxes = (
             ok(self.archive, "POST", "/collections", {"title": title})["id"]
             for title in ("Tapes", "Papers", "Spare", "Boxes"))
-        self.photo = ok(*self.add(boxes, "image", "Photo"))["id"]
-        self.hui = ok(*self.add(self.tapes, "recording", "Hui"))["id"]
+        self.photo = ok(*self.add(self.boxes, "image", "Photo"))["id"]
+        self.hui = ok(*self.add(self.boxes, "recording", "Hui"))["id"]
         self.words = ok(*self.add(self.papers, "transcript", "Words", self.hui))["id"]
         self.study = ok(*self.ask("research"))["id"]
+        self.grant = ok(*self.stand(self.boxes, "research", "approved", until="2998-01-01T00:00:00Z"))["id"]
+        ok(*self.file(self.hui, self.tapes))
         self.reading = ok(*self.ask("research", self.words))["id"]
         self.first_lesson, self.last_lesson = self.ask_and_withdraw(), self.ask_and_withdraw()
         ok(*self.stand(self.tapes, "teaching", "approved", until="2999-01-01T00:00:00Z"))
@@ -131,6 +134,8 @@ class World:
               from decision join u on u.id = use_id join p on p.id = party_id
             union all select ('standing', which, who, purpose, decision, reason, until, reopen)::text
               from standing_decision join c on c.id = collection_id join p on p.id = party_id
+            union all select ('carried', i.title, purpose, until, standing_id is null)::text
+              from carried_until join i on i.id = item_id
             union all select ('offered', which, i.title, outcome)::text
               from offered_item join t on t.id = transfer_id join i on i.id = item_id
             union all select ('reported', t.which, u.which, was_allowed, consent)::text
@@ -197,6 +202,7 @@ WRITES = {
     "add a record": lambda w: w.add(w.tapes, "recording", "Haka"),
     "add a transcript": lambda w: w.add(w.spare, "transcript", "Minutes", w.hui),
     "file the record elsewhere": lambda w: w.file(w.hui, w.spare),
+    "file the record back": lambda w: w.file(w.hui, w.boxes),
     "file the record with its transcript": lambda w: w.file(w.hui, w.papers),
     "file the transcript with its record": lambda w: w.file(w.words, w.tapes),
     "file another beside it": lambda w: w.file(w.photo, w.tapes),
@@ -217,6 +223,9 @@ WRITES = {
     "approve for all transcripts": lambda w: w.stand(w.papers, "research", "approved", reopen=True),
     "replace a standing refusal": lambda w: w.stand(w.tapes, "exhibition", "approved"),
     "remove a standing refusal": lambda w: (w.archive, "DELETE", f"/standing-decisions/{w.bar}"),
+    "replace a carried until": lambda w: w.stand(w.boxes, "research", "approved"),
+    "remove a carried until": lambda w: (w.archive, "DELETE", f"/standing-decisions/{w.grant}"),
+    "replace an until": lambda w: w.stand(w.tapes, "teaching", "approved"),
 }
 
 # What the iwi can do once it holds the recording.
@@ -336,6 +345,8 @@ with running():
     pairs += itertools.permutations(["set only ask_first", "set only the terms"])
     pairs += itertools.permutations(["replace a standing refusal", "remove a standing refusal"])
     pairs += itertools.permutations([each for each in WRITES if each.startswith("file the")], 2)
+    pairs += itertools.permutations(["file the record elsewhere", "replace an until"])
+    pairs += itertools.permutations(["file the record back", "remove a carried until"])
     for first, second in dict.fromkeys(pairs):
         for is_mixed in (False, True) if "accept" in (first, second) else (True,):
             overlapping_writes_end_as_they_would_one_at_a_time(first, second, is_mixed=is_mixed)
