@@ -27,6 +27,13 @@ data SentRestrictions is Json { ask_first: List<Text>?, extra_terms: List<Text>?
 // Where an item is, and each of its custodians' restrictions, by the custodian's id.
 data Held { collection_id: Int, custodians: Map<Int, Restricted> }
 
+// A collection that has one custodian, and the `ask_first` that it last sent there.
+data Shelf { held: Held, sent_ask_first: List<Text> }
+
+// An `until` that a use brought along. `from` is the key in `standing` of the decision that lifts
+// it.
+data Carried { item: Int, purpose: Text, until: Moment, from: (Int, Int, Text)? }
+
 // `named` is whom the giver named for each offered record. Items that were added later have
 // positions from `item_count` on.
 data Offer {
@@ -53,6 +60,8 @@ data World {
   names: Map<(Int, Int), List<Int>> = Map(),            // By record and custodian.
   sent_ask_first: Map<(Int, Int), List<Text>> = Map(),  // By custodian and item.
   standing: Map<(Int, Int, Text), Standing> = Map(),    // By custodian, collection and purpose.
+  emptied: Map<Int, Shelf> = Map(),                     // By collection.
+  carried: List<Carried> = [],
   open_offers: List<Offer> = [],
   step: Int = 0,
 
@@ -63,6 +72,8 @@ data World {
   pauses: Int = 0,
   merges: Int = 0,  // These two only come with standing decisions.
   ends: Int = 0,
+  carried_ends: Int = 0,  // These two only come with filing.
+  filed_while_offered: Int = 0,
 }
 
 // ## What the server shows
@@ -304,6 +315,12 @@ fn World.accept(edit self, offer: Offer, outcomes: Map<Text, Text>) {
   }
 
   @pass_on_standing(ends, after, offer.giver, offer.recipient)
+  for edit each in @carried {
+    if is_move(ends[each.item]) or (each.from is some(key) and not @standing.has(key)) {
+      each.from = none
+    }
+  }
+
   @held = after
   @check_standing()
 }
@@ -414,10 +431,18 @@ fn World.says(self, custodian: Int, item: Int, purpose: Str, decision: Str) -> B
   [item, @items[item].record].any(at => @standing_on(custodian, at, purpose)?.decision == decision)
 }
 
+fn World.until(self, custodian: Int, item: Int, purpose: Str) -> Moment? {
+  var ends =
+    @carried.filter(each => each.item == item and each.purpose == purpose).map(each => each.until)
+  if @standing_on(custodian, item, purpose) is some(own) and own.until is some(end) {
+    ends.push(end)
+  }
+
+  ends.min()
+}
+
 fn World.has_ended(self, custodian: Int, item: Int, purpose: Str) -> Bool {
-  @standing_on(custodian, item, purpose) is some(own)
-    and own.until is some(end)
-    and end <= Clock.now()
+  @until(custodian, item, purpose) is some(end) and end <= Clock.now()
 }
 
 fn World.reopens(self, custodian: Int, item: Int, purpose: Str) -> Bool {
@@ -452,7 +477,9 @@ fn World.decide_for_all(edit self) {
     holder.try_stand(collection_id, @user, sent.decision, purpose, sent.reason, sent.until, reopen)
   is_against = sent.decision == "approved" and @stances.get((holder.id, purpose)) is some(:refuses)
   expect reply.status() == if is_against { 409 } else { 200 }
-  if not is_against { @standing.put((holder.id, collection_id, purpose), sent) }
+  if is_against { return }
+  @carried.retain(each => each.from != some((holder.id, collection_id, copy purpose)))
+  @standing.put((holder.id, collection_id, purpose), sent)
 }
 
 data ListedStanding is Json { id: Int, party_id: Int, purpose: Text }
@@ -470,12 +497,14 @@ fn World.remove_standing(edit self) {
   expect holder.delete("/standing-decisions/{chosen.id}").status() == if is_own { 204 } else { 404 }
   if is_own {
     _ = @standing.swap_remove((holder.id, collection_id, chosen.purpose))
+    @carried.retain(each => each.from != some((holder.id, collection_id, copy chosen.purpose)))
   }
 }
 
 // What NOTES.md says that each item's collection has after a transfer.
 fn World.pass_on_standing(edit self, ends: [Str], after: [Held], giver: Int, recipient: Int) {
-  var standing = Map<(Int, Int, Text), Standing>()
+  var standing = copy @standing
+  standing.retain((key, _) => @emptied.has(key.1))
   for item, held in after {
     for id, _ in held.custodians {
       for purpose in purposes {
@@ -554,16 +583,94 @@ fn World.check_answers(edit self) {
     item = @item_of(each)
     for answer in each.custodians {
       expect answer.consent == @consent(answer, item, each.purpose)
-      expect answer.until
-        == (if @standing_on(answer.party_id, item, each.purpose) is some(own) {
-          own.until
-        } else {
-          none
-        })
-
+      expect answer.until == @until(answer.party_id, item, each.purpose)
       if @has_ended(answer.party_id, item, each.purpose) { @ends += 1 }
     }
+
+    @carried_ends += @carried.count(
+      end => end.item == item and end.purpose == each.purpose and end.until <= Clock.now()
+    )
   }
+}
+
+// ## Filing
+
+fn World.shelf_of(self, item: Int) -> Shelf {
+  Shelf {
+    held: @held[item],
+    sent_ask_first: @sent_ask_first.get((@custodians(item)[0], item)) else [],
+  }
+}
+
+fn World.start_shelf(edit self, holder: Actor) -> Shelf {
+  custodians = Map.of_pairs([(holder.id, Restricted { ask_first: [], extra_terms: [] })])
+  held = Held { collection_id: holder.start_collection("Shelf {@step}"), custodians }
+  Shelf { held, sent_ask_first: [] }
+}
+
+// It mostly names a collection that the custodian holds, and sometimes a new one.
+fn World.file(edit self) {
+  item = @rng.below(@items.size)
+  holder = @any_custodian(item)
+  var shelves = List.filled_by(@items.size, at => @shelf_of(at)) + @emptied.values()
+  if @rng.below(6) > 0 { shelves.retain(each => each.held.custodians.has(holder.id)) }
+  is_new = @custodians(item).size == 1 and @rng.below(5) == 0
+  to = if is_new { @start_shelf(holder) } else { copy shelves[@rng.below(shelves.size)] }
+
+  status = if not to.held.custodians.has(holder.id) {
+    404
+  } else if to.held.custodians.size > 1 or @custodians(item).size > 1 {
+    409
+  } else {
+    204
+  }
+
+  before = list_uses(@user)
+  expect holder.try_file(@items[item].id, to.held.collection_id).status() == status
+  if status == 204 and to.held != @held[item] {
+    @follow_filing(item, holder.id, to, before)
+  } else {
+    expect list_uses(@user) == before
+  }
+
+  expect @read_held() == @held
+  @check_standing()
+}
+
+// What NOTES.md says that filing does. The only decisions to change are the item's inherited
+// grants.
+fn World.follow_filing(edit self, item: Int, holder: Int, to: Shelf, before: [SeenUse]) {
+  for at, now in list_uses(@user) {
+    is_listed = @item_of(now) == item and to.sent_ask_first.has(now.purpose)
+    expect now.id == before[at].id
+    for place, was in before[at].custodians {
+      is_paused = is_listed and was.decision == "granted_before"
+      expect now.custodians[place].party_id == was.party_id
+      if now.status != "withdrawn" {
+        expect now.custodians[place].decision == if is_paused { none } else { was.decision }
+      }
+    }
+  }
+
+  from = @shelf_of(item)
+  (from_id, to_id) = (from.held.collection_id, to.held.collection_id)
+  for purpose in purposes {
+    there = (holder, to_id, copy purpose)
+    if @standing.get(there) is some(own) and own.until is some(end) {
+      @carried.retain(each => (each.item, each.from, each.until) != (item, some(copy there), end))
+    }
+
+    is_asked = before.any(each => @item_of(each) == item and each.purpose == purpose)
+    if is_asked and @standing_on(holder, item, purpose) is some(own) and own.until is some(until) {
+      @carried.push(Carried { item, purpose, until, from: (holder, from_id, copy purpose) })
+    }
+  }
+
+  @held[item] = to.held
+  @sent_ask_first.put((holder, item), to.sent_ask_first)
+  _ = @emptied.swap_remove(to_id)
+  if not @held.any(each => each.collection_id == from_id) { @emptied.put(from_id, from) }
+  if @open_offers.any(offer => offer.named.has(@items[item].record)) { @filed_while_offered += 1 }
 }
 
 // ## Other steps
@@ -771,13 +878,15 @@ fn listed_ids(actor: Actor, path: Str) -> Set<Int> {
   Set.of(json.decode<List<Listed>>(actor.get(path).json_at("items")).map(each => each.id))
 }
 
-// A party's lists have all that it holds or that concerns it, and nothing else. No collection here
-// began empty, so this also finds an empty one that a transfer left behind.
+// A party's lists have all that it holds or that concerns it, and nothing else. Only filing may
+// empty a collection, so this also finds an empty one that a transfer left behind.
 fn World.check_lists(self, party: Actor) {
   positions = List.filled_by(@items.size, at => at)
   held = positions.filter(at => @custodians(at).has(party.id))
   expect listed_items(party, "/items") == Set.of(held.map(at => @items[at].id))
-  expect listed_ids(party, "/collections") == Set.of(held.map(at => @held[at].collection_id))
+  empty = @emptied.keys().filter(id => @emptied[id].held.custodians.has(party.id))
+  expect listed_ids(party, "/collections")
+    == Set.of(held.map(at => @held[at].collection_id) + empty)
   expect list_uses(party, "user_id={@user.id}")
     == list_uses(@user).filter(each => held.has(@item_of(each)))
 
@@ -892,5 +1001,39 @@ test "nor does one with standing decisions, which are made, removed, inherited a
     }
 
     world.check_standing()
+  })
+}
+
+test "nor does one in which items are filed elsewhere, under open offers and untils" {
+  set_time_limit(5m)
+  seed = each(1..=6)
+  with_server(() => {
+    var world = new_world(seed)
+
+    // Nothing can be filed once it's held jointly, so this begins before any transfer.
+    while world.carried.size < 3 {
+      world.step += 1
+      expect world.step <= 300
+      world.decide_for_all()
+      world.file()
+      world.check_all()
+    }
+
+    while world.step < 80
+        or world.moves < 4
+        or world.carried_ends == 0
+        or world.filed_while_offered == 0 {
+      world.step += 1
+      expect world.step <= 300
+      match world.rng.below(12) {
+        0..=3 => world.decide_for_all()
+        4 => world.remove_standing()
+        5 => wait(1h)
+        else => world.file()
+      }
+
+      world.take_step()
+      world.check_all()
+    }
   })
 }

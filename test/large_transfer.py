@@ -77,10 +77,26 @@ def run():
         ok(iwi, "GET", f"/collections/{collection}/standing-decisions")
     assert ok(iwi, "GET", "/uses?awaiting=true")["items"] == []
 
+    # Every barred user has asked for one recording, and has an end. It's filed away with those, and back.
+    handed_over = ok(iwi, "GET", f"/items?collection_id={first['collection_ids'][0]}")["items"][0]
+    record = handed_over.get("source_id", handed_over["id"])
+    home = ok(iwi, "GET", f"/items/{record}")["collection_id"]
+    subprocess.run(["psql", os.environ["DATABASE_URL"], "-q", "-v", "ON_ERROR_STOP=1", "-c", f"""
+        insert into item_use (item_id, user_id, purpose, note)
+          select '{record}', id, 'research', '' from party where id > {tom_id};
+        update standing_decision set decision = 'granted_before', until = now()
+          where collection_id = {home} and user_id > {tom_id}"""], check=True)
+    tapu = ok(iwi, "POST", "/collections", {"title": "Tapu"})["id"]
+    for collection in (tapu, home):
+        ok(iwi, "PUT", f"/items/{record}/collection", {"collection_id": collection})
+        listed = ok(iwi, "GET", f"/uses?item_id={record}")["items"]
+        assert [each["status"] for each in listed] == ["allowed"] + ["awaiting"] * 99
+
     # The largest item that a request can carry.
     own = ok(iwi, "POST", "/collections", {"title": "Own"})["id"]
     long_item = {"kind": "document", "title": "Long", "content": "a" * 1_999_900}
     added = ok(iwi, "POST", f"/collections/{own}/items", long_item)["id"]
+    ok(iwi, "PUT", f"/items/{added}/collection", {"collection_id": home})
     assert ok(iwi, "GET", f"/items/{added}")["content"] == long_item["content"]
 
 
