@@ -91,14 +91,13 @@ pub fn lock_record(edit tx: Tx, item_id: ItemId) -> LockedRecord {
 
 // The caller may have given the collection away during the wait, so look for it again afterward.
 pub fn lock_collection(me: Party, edit tx: Tx, id: Int) -> LockedCollection {
-  LockedCollection {
-    id: error.found(tx.one<Int>("""
-      select id from {Collections.rows()}
-      where id = {id}
-        and id in (select custody.collection_id from {Custody.rows()} where custody.party_id = {me.id})
-      for no key update
-      """)),
-  }
+  _ = error.found(tx.one<Int>("""
+    select id from {Collections.rows()}
+    where id = {id}
+      and id in (select custody.collection_id from {Custody.rows()} where custody.party_id = {me.id})
+    for no key update
+    """))
+  LockedCollection { id }
 }
 
 // Takes them in the order of their ids, as an acceptance does, and returns them as they were given.

@@ -64,6 +64,16 @@ fn accept(me: Party, edit tx: Tx, id: Int) -> Accepted {
     any read_outset(_, _) returned first { identical(first, outset) }
   }
 
+  // Nothing moves with a carried `until` that the giver could still lift.
+  claim before move_part(_, _, _, _, _, _) { detach_carried_untils(_, _) returned _ }
+  claim before detach_carried_untils(_, item_ids) {
+    any place_records(_, _, _, _) returned placed {
+      every item in placed {
+        if item.outcome.moves { item_ids.has(item.id) }
+      }
+    }
+  }
+
   // It takes its locks before it reads how the records stand.
   claim before place_records(_, _, transfer, ids) {
     lock_for_acceptance(_, transfer, ids) returned _

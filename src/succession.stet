@@ -312,6 +312,27 @@ pub proof fn keeps_every_end(
   }
 }
 
+// Nor an `until` that it brought from another collection, unless the recipient had approved the
+// use.
+pub proof fn keeps_a_carried_end(
+  change: Succession,
+  purpose: Purpose,
+  decisions: Decisions,
+  covers: Covers,
+  later: Moment,
+) {
+  require covers.carried_until is some(end) and end <= later
+
+  claim if consent.joint(
+    change.custodians(),
+    purpose,
+    change.decisions(purpose, decisions, covers),
+    Covers { ..change.covers(covers), now: later },
+  ) is :allowed {
+    change.before.has(change.recipient) and decisions.get(change.recipient) is some(:approved)
+  }
+}
+
 // Whether `kept` is what's left of these decisions when a use is withdrawn and asked for again.
 spec fn is_asked_again(decisions: Decisions, kept: Decisions) -> Bool {
   every id: Int {

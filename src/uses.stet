@@ -207,6 +207,11 @@ fn Use.status(self, custodians: Custodians, decisions: Decisions, stood: BySubje
     }
   }
 
+  // Nor past one that the use brought from another collection, unless they all have.
+  claim if @carried_until is some(end) and end <= @read_at and result is :allowed {
+    every id, _ in custodians { decisions.get(id) is some(:approved) }
+  }
+
   if not @is_live { return :withdrawn }
   match consent.joint(custodians, @purpose, decisions, @covers(stood)) {
     :allowed => :allowed
