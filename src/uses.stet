@@ -133,7 +133,7 @@ data UseId is Row { id: Int }
 
 // The uses for which `Custodian.consent` says that the caller is still to answer. It's said again
 // in SQL so that the list can be paged, and it decides nothing about access. A test compares the
-// two in every case.
+// two in every case. A use is repeated for each carried `until` that has come.
 fn awaiting(me: Party) -> sql.Rows<UseId> {
   """
     select item_use.id
@@ -150,13 +150,13 @@ fn awaiting(me: Party) -> sql.Rows<UseId> {
     left join {access.standing_decisions()} on_record
       on (on_record.collection_id, on_record.user_id, on_record.purpose, on_record.party_id)
         = (record.collection_id, item_use.user_id, item_use.purpose, {me.id})
+    left join {access.carried_untils()} carried
+      on (carried.item_id, carried.user_id, carried.purpose)
+        = (item_use.item_id, item_use.user_id, item_use.purpose) and carried.until <= now()
     where item_use.state = 'live' and item_use.purpose <> all(mine.refused) and case
       when 'refused' in (decided.decision, on_item.decision, on_record.decision) then false
       when decided.decision = 'approved' then false
-      when on_item.until <= now() then true
-      when exists (select 1 from {access.carried_untils()} carried
-        where carried.until <= now() and (carried.item_id, carried.user_id, carried.purpose)
-          = (item_use.item_id, item_use.user_id, item_use.purpose)) then true
+      when on_item.until <= now() or carried.until <= now() then true
       when 'not_granted_before' in (decided.decision, on_item.decision, on_record.decision)
         then on_item.reopen is not true
       when on_item.decision = 'approved' then false
