@@ -326,7 +326,7 @@ def a_write_gives_up_on_a_long_acceptance_and_another_acceptance_doesnt():
     assert world.rows() == one_at_a_time("accept", "accept the other offer", is_mixed=True)[1]
 
 
-with running():
+def run():
     add_gate()
     an_acceptance_doesnt_reopen_a_use_that_was_closed_while_it_ran()
     an_acceptance_doesnt_pass_a_claim_that_was_recorded_while_it_ran()
@@ -337,8 +337,8 @@ with running():
     for is_refusal_first in (True, False):
         a_standing_refusal_covers_what_it_overlaps(is_refusal_first)
 
-    # Each write meets an acceptance from both sides, and meets itself. So do those to one row.
-    pairs = [pair for each in WRITES for pair in (("accept", each), (each, "accept"), (each, each))]
+    # Each write meets itself, and so do those to one row. overlap_accept.py has it meet an acceptance.
+    pairs = [(each, each) for each in WRITES if each != "accept"]
     pairs += itertools.permutations(["ask again", "refuse", "withdraw a use"], 2)
     pairs += itertools.permutations(
         ["ask after withdrawing", "refuse a withdrawn use", "refuse a replaced use"], 2)
@@ -348,8 +348,7 @@ with running():
     pairs += itertools.permutations(["file the record elsewhere", "replace an until"])
     pairs += itertools.permutations(["file the record back", "remove a carried until"])
     for first, second in dict.fromkeys(pairs):
-        for is_mixed in (False, True) if "accept" in (first, second) else (True,):
-            overlapping_writes_end_as_they_would_one_at_a_time(first, second, is_mixed=is_mixed)
+        overlapping_writes_end_as_they_would_one_at_a_time(first, second, is_mixed=True)
 
     # A pause changes decisions without their records' locks, so it meets each other write to them.
     for each in (*HEIRS_WRITES, "accept the other offer", "refuse", "withdraw a use", "ask"):
@@ -362,3 +361,8 @@ with running():
 
     for write in WRITES:
         a_strangers_write_neither_waits_for_an_acceptance_nor_makes_it_start_again(write)
+
+
+if __name__ == "__main__":
+    with running():
+        run()
