@@ -6,6 +6,8 @@ A custodian names the communities that each record concerns, and offers each com
 
 A custodian answers each use, or makes a *standing decision* about all of one user's uses of a collection for a purpose. An approval may have an end, and a refusal also covers the records' transcripts and descriptions, wherever they're kept. A transfer passes on refusals and ends, but never an approval.
 
+A custodian can file an item in another collection, if it holds both alone. The item then goes by that collection's restrictions and standing decisions. Its uses keep their decisions and any end that covered them, but an inherited one is paused by an `ask_first` that the custodian sent there.
+
 ## Running it
 
     stet build
@@ -52,6 +54,7 @@ Each takes a bearer token. A list returns `items`, and a `next` to pass as `?aft
 | `GET`, `PUT /collections/:id/restrictions` | Custodian | `ask_first` purposes and `extra_terms`, on top of its conditions. One that's left out stays as it is. Sending `ask_first` pauses inherited uses too |
 | `POST /collections/:id/items` | Sole custodian | `kind`, `title`, `content`, and for a transcript or description, `source_id` |
 | `GET /items`, `GET /items/:id` | Custodian | Filters: `collection_id`, `source_id` |
+| `PUT /items/:id/collection` | Sole custodian | Files the item in `collection_id`, which it has to hold alone too |
 | `GET`, `PUT /items/:id/concerns` | Custodian | `community_ids` |
 | `GET /records-about-us` | Community | The records that a custodian says concern it |
 | `POST /items/:id/claims` | Community | `is_sole`, `statement` |
@@ -88,7 +91,7 @@ A proof knows which rows a statement was given and what was done with those that
 **Proved, of standing decisions:**
 - No use is allowed while a custodian has a standing refusal of that user and purpose, in the item's collection or its record's.
 - Once a custodian's `until` has come, a use that it covers is only allowed if that custodian has approved that very use.
-- Until then, a standing approval leaves nothing awaiting its custodian, except what's `not_granted_before`. That only opens by `reopen`, or by an approval of that very use.
+- Until then, a standing approval leaves nothing awaiting its custodian, except what's `not_granted_before` or past an `until` from another collection. The first only opens by `reopen`, or by an approval of that very use.
 - A transfer leaves the recipient with no standing approval, and keeps its own refusal. It holds back at least what either it or the giver did, by an objection or by an end that's no later. Other custodians' decisions are unchanged, and a giver that leaves has none.
 - After a transfer, a use that an `until` covered is closed from that moment on, unless its custodian had approved that very use. For a giver that has left, the recipient's earlier approval counts instead.
 
@@ -98,6 +101,13 @@ Finding the record's collection and the standing decisions, and reading the cloc
 - A request that sends it always goes on to drop the sender's inherited grants, for that collection and those purposes. One that leaves it out drops none. Which rows that removes, and saving the list, are only tested.
 - With no inherited grant, only the custodian's own approval, of the use or a standing one, counts for a purpose in its list. No transfer that it stays through gives it such a grant, or takes the purpose out.
 - Dropping a grant never opens a use. The use awaits the custodian while the purpose is in the list, unless it's refused or has a standing approval, and otherwise stands as it did.
+
+**Proved, of filing an item elsewhere:**
+- It only goes from its own collection to the one that was named, after the caller was found to hold both alone. If the request succeeds, the move was sent, unless the item was there already.
+- Each move goes on to carry the item's `until`s, and to drop its inherited grants of the purposes that the custodian had sent for the new collection. A transfer saves that list unchanged, and adds nothing inherited to it.
+- Once a carried `until` has come, the use is only allowed if every custodian has approved that very use. After a transfer, that takes the recipient's earlier approval. An acceptance first detaches the moving items' carried `until`s from the giver's decisions.
+
+What those statements do is only tested: which `until`s are carried, found, detached and lifted, and which grants are dropped. So are recording a sent list, and that the item's refusals, other decisions, concerns, claims and offers come with it.
 
 **Proved, of what a transfer does to custodians and uses:**
 - A use that's allowed after a transfer was allowed before it. So was a request that hadn't been made yet, whatever standing decisions cover it, and so was asking again after a withdrawal, given that this keeps just the objections.
@@ -125,9 +135,9 @@ Finding an offer's records, their claims and whether they've changed, and giving
 
 **Only tested:**
 - **Who sees what.** One test tries every route as a stranger. Four play a scene twice, with different secrets, among them a claim's statement and a standing decision's reason, and compare every reply to a user, a claimant, a named community, the recipient of a withdrawn offer and a giver that has left. They allow for three things that NOTES.md describes: ids that count up, what a user can tell from a standing decision about it, and what a past giver keeps or can learn by asking for a use. They don't compare how long a reply takes.
-- **What awaits a custodian.** The list of uses is compared with the rule of consent in each of its cases, under every pair of standing decisions on an item and its record.
-- **Writes that overlap.** The proofs go by the rows that an acceptance loaded, and locks keep those from changing before it commits. A script holds an acceptance at its commit and sends each kind of write. One that's answered meanwhile has to be honoured, and a stranger's mustn't make it start again. It also overlaps a refusal with asking again, a standing refusal with a request, and `ask_first` with decisions on the uses that it pauses.
+- **What awaits a custodian.** The list of uses is compared with the rule of consent in each of its cases, under every pair of standing decisions on an item and its record, with and without a carried `until`.
+- **Writes that overlap.** The proofs go by the rows that an acceptance loaded, and locks keep those from changing before it commits. A script holds an acceptance at its commit and sends each kind of write. One that's answered meanwhile has to be honoured, and a stranger's mustn't make it start again. It also overlaps a refusal with asking again, a standing refusal with a request, `ask_first` with decisions on the uses that it pauses, and filing with `ask_first` and with changes to an `until`.
 - **Refusals.** Refusing a withdrawn use reaches the user's latest, and asking again doesn't shake that off.
 - **How collections are divided,** which part keeps the id, and that a restriction which is left out stays as it is.
 
-The tests include random histories, with restrictions, terms, standing decisions, and offers that overlap or go stale. There are also races, crashes during an acceptance, and transfers of 10,000 and 30,000 items through the built program, the first with 2,000 standing decisions and the second while others are writing. Run by hand, accepting 150,000 items took 40 seconds, and so did 100,000 items with 100,000 standing decisions. Pausing 300,000 uses took two seconds. Accepting 300,000 items needs more temporary space than the tests' Postgres allows.
+The tests include random histories, with restrictions, terms, standing decisions, filing, and offers that overlap or go stale. There are also races, crashes during an acceptance, and transfers of 10,000 and 30,000 items through the built program, the first with 2,000 standing decisions and the second while others are writing. Run by hand, accepting 150,000 items took 40 seconds, and so did 100,000 items with 100,000 standing decisions. Pausing 300,000 uses took two seconds, and so did filing an item with 100,000 uses that each had an `until`. Accepting 300,000 items needs more temporary space than the tests' Postgres allows.
