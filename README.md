@@ -82,52 +82,62 @@ Each takes a bearer token. A list returns `items`, and a `next` to pass as `?aft
 
 ## What's proved, and what's only tested
 
-A proof knows which rows a statement was given and what was done with those that it returned. It can't see what the statement does in Postgres, so each of these stops there.
+The proofs cover the rules, and parts of the code that calls them. They can't see what a statement does in Postgres. So wherever a rule below depends on rows being found or saved, that part is only tested.
+
+An *inherited grant* is a use that's marked `granted_before`, because the giver allowed it at a transfer. A *carried* `until` is one that a use kept when its item was filed elsewhere.
 
 **Proved, of uses:**
-- A use is allowed exactly when every custodian consents. A custodian's refusal always stands. It only consents by its own approval, of the use or a standing one, or to a purpose that its own conditions allow.
-- The route that gives a user an item's content first finds an allowed use that is the caller's own, and is of that item. The use is judged by the custodians that were loaded for the item's collection, the decisions that were loaded for that use, and the standing decisions that were loaded for its user and purpose. The content comes with all of those custodians' terms.
+- A use that hasn't been withdrawn is allowed exactly when every custodian consents.
+- A custodian doesn't consent while it refuses the use. It only consents by its own approval, of the use or a standing one, or to a purpose that its own conditions allow.
+- A user only gets an item's content through its own use of that item, and only while that's allowed. The content comes with every custodian's terms.
+
+That the lists of uses show the same status is only tested.
 
 **Proved, of standing decisions:**
-- No use is allowed while a custodian has a standing refusal of that user and purpose, in the item's collection or its record's.
+- No use is allowed while a custodian has a standing refusal of that user and purpose, in the collection that the item or its record is in now.
 - Once a custodian's `until` has come, a use that it covers is only allowed if that custodian has approved that very use.
-- Until then, a standing approval leaves nothing awaiting its custodian, except what's `not_granted_before` or past an `until` from another collection. The first only opens by `reopen`, or by an approval of that very use.
-- A transfer leaves the recipient with no standing approval, and keeps its own refusal. It holds back at least what either it or the giver did, by an objection or by an end that's no later. Other custodians' decisions are unchanged, and a giver that leaves has none.
-- After a transfer, a use that an `until` covered is closed from that moment on, unless its custodian had approved that very use. For a giver that has left, the recipient's earlier approval counts instead.
+- Until then, a standing approval leaves nothing awaiting its custodian, except a use that's `not_granted_before` or past a carried `until`.
+- What's `not_granted_before` only opens by an approval of that very use, or a standing one with `reopen`.
+- On what a transfer moves, the recipient is left with no standing approval, and keeps its own refusals. Where the giver refused a user, the recipient refuses too or has `not_granted_before`. Where either set an end, the recipient has one of those, or an end that's no later. Other custodians' decisions are unchanged, and a giver that leaves has none.
+- A transfer doesn't let a use outlast an `until`, unless the custodian that set it had approved that very use. If that custodian leaves, it takes the recipient's earlier approval instead.
 
-Finding the record's collection and the standing decisions, and reading the clock, are only tested. So are the routes that make, list and remove them, the 409s, which `reason` is kept, and the statement that copies them to a part.
+Reading the clock is only tested. So are the routes that make, list and remove standing decisions, their 409s, and which `reason` is kept.
 
 **Proved, of `ask_first`:**
-- A request that sends it always goes on to drop the sender's inherited grants, for that collection and those purposes. One that leaves it out drops none. Which rows that removes, and saving the list, are only tested.
+- Sending it always goes on to drop the sender's inherited grants, for that collection and those purposes. Leaving it out drops none.
 - With no inherited grant, only the custodian's own approval, of the use or a standing one, counts for a purpose in its list. No transfer that it stays through gives it such a grant, or takes the purpose out.
-- Dropping a grant never opens a use. The use awaits the custodian while the purpose is in the list, unless it's refused or has a standing approval, and otherwise stands as it did.
+- Dropping a grant never opens a use. While the purpose is in the list, the use awaits the custodian, unless it's refused or has a standing approval. Otherwise it stands as it did.
 
 **Proved, of filing an item elsewhere:**
-- It only goes from its own collection to the one that was named, after the caller was found to hold both alone. If the request succeeds, the move was sent, unless the item was there already.
-- Each move goes on to carry the item's `until`s, and to drop its inherited grants of the purposes that the custodian had sent for the new collection. A transfer saves that list unchanged, and adds nothing inherited to it.
-- Once a carried `until` has come, the use is only allowed if every custodian has approved that very use. After a transfer, that takes the recipient's earlier approval. An acceptance first detaches the moving items' carried `until`s from the giver's decisions.
+- An item only goes to the collection that was named, and only if the caller holds both that and the item alone. A request that succeeds has made the move, unless the item was there already.
+- Each move goes on to carry the item's `until`s. It also drops the item's inherited grants for purposes in an `ask_first` that the custodian sent for the new collection. A transfer never makes an inherited list count as sent.
+- While a use has a carried `until` that has come, it's only allowed if every custodian has approved that very use. After a transfer, that takes the recipient's earlier approval.
+- An acceptance always takes the step that stops the giver from lifting the carried `until`s of what moves.
 
-What those statements do is only tested: which `until`s are carried, found, detached and lifted, and which grants are dropped. So are recording a sent list, and that the item's refusals, other decisions, concerns, claims and offers come with it.
+Which `until`s are carried, and when one is lifted, are only tested. So is that the item's refusals, other decisions, concerns, claims and offers come with it.
+
+Filing can open a use, since it leaves behind the old collection's standing refusals, `ask_first` and inherited terms. So can replacing or removing the decision that a carried `until` came from, even if the replacement is a refusal.
 
 **Proved, of what a transfer does to custodians and uses:**
-- A use that's allowed after a transfer was allowed before it. So was a request that hadn't been made yet, whatever standing decisions cover it, and so was asking again after a withdrawal, given that this keeps just the objections.
-- What the giver didn't allow stays closed until the recipient decides, even if the recipient's conditions later allow the purpose.
+- A transfer opens no use that was closed. Nor does it open a request that hasn't been made yet, or one that's withdrawn and made again. That last assumes that asking again keeps just `refused` and `not_granted_before`, which is only tested.
+- An existing use that the giver didn't allow stays closed until the recipient approves it, even if the recipient's conditions later allow the purpose.
+- Each purpose that the giver didn't allow without asking goes in the recipient's `ask_first` for that collection, and the giver's terms go in its `extra_terms`. No term is lost in the transfer.
 - When a new custodian comes, an allowed use goes on, waits or stops according to that custodian's conditions. It also waits under an inherited `not_granted_before`, or an `until` that has come.
 - A transfer adds only its recipient, and removes at most its giver.
-- No term is lost. The giver's are in the restrictions that are saved for the recipient.
 
-**Proved, of where a record goes:**
+**Proved, of the rule for where a record goes:**
 - It's neither handed over nor shared while a claimant is neither named by the giver nor a custodian.
 - With a sole claim, it only goes to that claimant, and only if no other community claims it or is named by the giver.
 - The giver doesn't leave until every other claimant holds the record. No new custodian joins unless all the present ones name it.
 - If they all do, the record is as it was offered and no claim stands in the way, it does move.
 
-**Proved, of an acceptance:**
-- Only the recipient of an open offer moves anything. Each item that's placed to move is moved with its part of its collection, and no other item is.
-- The custodians that are inserted for each part are exactly those that the rules above give. So are the decisions, for every use that was loaded for that part's items, going by standing decisions that were read before any part moved.
-- The standing decisions that are sent to be saved for each part are exactly what those rules make of the ones that were loaded for its collection.
+Applying that rule to an offer is only tested: gathering each record's custodians, names and claims, telling whether it has changed, and giving a transcript its record's outcome.
 
-Finding an offer's records, their claims and whether they've changed, and giving a transcript its record's outcome, are only tested.
+**Proved, of an acceptance:**
+- Only the recipient of an open offer moves anything. It sets out to move every item whose outcome is `handed_over` or `shared`, and no other.
+- The custodians, decisions and standing decisions that it saves for each part of a collection are exactly those that the rules above give. Uses are judged by the standing decisions from before any part moved.
+
+Dividing a collection so that its other items stay behind is only tested, though the database refuses a custodian that hasn't accepted an item. Picking out the standing decisions and carried `until` for each use is only tested too, and so is the transfer's report of which uses need a decision.
 
 **Checked at every acceptance,** by reading the rows back before the commit: the recipient holds each item that moved, and the giver has left just those that were handed over. Each live use of them is in the transfer's report, and none still has the decision of a giver that has left.
 
