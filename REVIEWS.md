@@ -37,3 +37,36 @@ Each is as NOTES.md or the ticket says, but could hurt someone. In each, the iwi
 4. **One community can hold up a return for good.** An unnamed community that knows a record's id makes a claim with an empty statement, and the acceptance gets 409. Likewise, the first to accept a shared record can stop naming the second, whose acceptance then gets 409. Both follow from rule 5.
 
 NOTES.md's first open question also stands: an `until` that a use brought with it closed the use under a standing approval with `reopen` in its new collection.
+
+## 2027-01-09, a second look at the same code (87867e6)
+
+One more bug, also of speed. I found no wrong answer, lost data or panic. I didn't try the two bugs above again.
+
+**Tried,** on the built program and Postgres 15, where the first review didn't look:
+- The lists of items, uses and claims in a settled service of 400,000 items, as a large custodian, a small one and a user.
+- Accepting 2,000,000 uses (73 s), 12 communities sharing one collection, and 24 accepting at once.
+- Returning 20,000 records and their transcripts to 30 communities, with one to four named for each. Every item ended with the right custodians.
+- Upgrading from two older builds (d2a07f3 and 0c103d7), and a dump and restore. The replies were the same afterward, and the older builds refused to start again.
+- Two copies of the server, with the database's connections cut during an acceptance, and its `idempotency-key` then sent to both. It was done once.
+- Paging through ties, and as both user and custodian. Misspelt and repeated fields, NUL in text, and the gaps that NOTES.md names.
+
+### Bugs
+
+**1. A custodian of 250,000 items can't list the uses that await it.**
+- Input: an archive has 250,000 recordings in one collection, loaded by SQL as in test/large_transfer.py. Tom asks for 5,000 of them, and the archive gives him a standing approval. After `vacuum analyze`, the archive sends `GET /uses?awaiting=true`.
+- Right: an empty list in about a second. With 200,000 recordings and the same uses, it took 0.2 s. SPEC.md says that custodians see which requests await them, and no limit on their items is given.
+- Seen: 504 after 30 s. With 300,000 recordings it was the same, and still was over a minute later, after a restart, with `limit=1` and with `user_id`. So unlike bug 2 above, it needs no transfer and doesn't pass.
+- With 300,000 recordings and just 1,000 uses, all awaiting, the first page took 24 s. With 400,000 recordings in 50 collections and a use of each, a plain `GET /uses` took up to 16 s.
+- Postgres had its default `work_mem`. Smaller parties' lists in the same database stayed fast.
+
+### For the owner to decide
+
+Each follows from NOTES.md or a ticket, but could hurt someone.
+
+1. **Adding a restriction can drop the inherited ones.** The archive refuses publication, and has a term. The iwi allows publication in general, and accepts, so Tom's request to publish awaits it. To be stricter, the iwi sends `{"ask_first":["research"],"extra_terms":["Name the iwi."]}`, and gets 204. Tom goes from 403 to 200, and the archive's term is gone. Should lifting what's inherited have to be asked for by name?
+2. **A refusal can get 200 and miss items that have just been divided off.** Should the reply say that the collection was divided? Here everyone allows research.
+   - The archive and the iwi share two recordings. The hapū accepts one from the archive, which puts it in a new collection, and that transfer isn't in the iwi's list. The iwi then sends a standing refusal for the collection that it knew, and Tom still reads that recording.
+   - A giver's standing refusal that's sent during an acceptance also gets 200, and Tom goes on reading what left.
+3. **One return can leave a community with over a thousand collections.** The 30 communities above turned two collections into 14,404. The last found its 3,110 items in 1,586 of them. Barring one user then takes a call for each, and what's held jointly can't be gathered by filing. Should a standing decision or a restriction be able to cover all that a custodian holds?
+4. **An `until` stops binding when its giver leaves, if the recipient had approved the use.** The archive and the iwi share two recordings. The archive approves Tom with an `until`, and the iwi approves both uses while that end is showing. The archive hands one over. When the end comes, the other gets 403, but that one stays open, and still shows the `until`.
+5. **An older copy that's still running after an upgrade gives out closed content.** With 0c103d7 running beside this build, a use past a carried `until` got 403 from the new copy and 200 from the old. Should README.md say to stop every copy before upgrading?
