@@ -425,3 +425,122 @@ test "an item that's filed back is as it was, so an heir can lift the until that
     expect tom.can_open(study)
   })
 }
+
+// ## Replacing the decision that an until came from
+
+// Tom also uses a second recording, which stays in the tapes. Returns both uses, the filed first.
+fn Lent.file_one_of_two(self) -> List<Int> {
+  beside = @tom.ask(@iwi.add_recording(@tapes, "Haka"), "research")
+  @iwi.file(@hui, @tapu)
+  [@study, beside]
+}
+
+test "a refusal leaves a carried until as it was, until the refusal is removed" {
+  with_server(() => {
+    lent = lend_for_an_hour()
+    both = lent.file_one_of_two()
+    Lent { iwi, tom, tapes, hui, study, end, .. } = lent
+    wait(1h)
+    expect both.map(id => tom.status_of(id)) == ["awaiting", "awaiting"]
+
+    refusal = iwi.refuse_all(tapes, tom)
+    expect both.map(id => tom.status_of(id)) == ["awaiting", "refused"]
+    expect tom.until_in(study) == some(end) and iwi.awaiting() == [study]
+    expect not tom.can_open(study) and tom.delete("/uses/{study}").status() == 204
+    again = tom.ask(hui, "research")
+    expect tom.status_of(again) == "awaiting"
+
+    expect iwi.delete("/standing-decisions/{refusal}").status() == 204
+    for id in [again, both[1]] { expect tom.status_of(id) == "allowed" }
+  })
+}
+
+test "bringing an end forward brings a carried until with it, even on a withdrawn use" {
+  is_withdrawn = each(false, true)
+  with_server(() => {
+    lent = lend_for_an_hour()
+    var both = lent.file_one_of_two()
+    Lent { iwi, tom, tapes, hui, study, .. } = lent
+    if is_withdrawn { expect tom.delete("/uses/{study}").status() == 204 }
+    end = Clock.now() + 5s
+    _ = iwi.approve_all(tapes, tom, until: end)
+    if is_withdrawn { both[0] = tom.ask(hui, "research") }
+    for id in both {
+      expect tom.status_of(id) == "allowed" and tom.until_in(id) == some(end)
+    }
+
+    wait(5s)
+    for id in both {
+      expect tom.status_of(id) == "awaiting" and not tom.can_open(id)
+    }
+  })
+}
+
+test "a later end reopens a filed use until then, and an approval with no end lifts it" {
+  is_refused_between = each(false, true)
+  with_server(() => {
+    lent = lend_for_an_hour()
+    both = lent.file_one_of_two()
+    Lent { iwi, tom, tapes, .. } = lent
+    wait(1h)
+    if is_refused_between { _ = iwi.refuse_all(tapes, tom) }
+    end = Clock.now() + 5s
+    _ = iwi.approve_all(tapes, tom, until: end)
+    for id in both {
+      expect tom.status_of(id) == "allowed" and tom.until_in(id) == some(end)
+    }
+
+    wait(5s)
+    for id in both { expect tom.status_of(id) == "awaiting" }
+    _ = iwi.approve_all(tapes, tom)
+    for id in both {
+      expect tom.status_of(id) == "allowed" and tom.until_in(id) is none
+    }
+  })
+}
+
+test "a new reason keeps a carried until, and a refusal lets the filed use run to it" {
+  with_server(() => {
+    lent = lend_for_an_hour()
+    both = lent.file_one_of_two()
+    Lent { iwi, tom, tapes, study, end, .. } = lent
+    _ = iwi.approve_all(tapes, tom, reason: "A thesis", until: end)
+    for id in both { expect tom.until_in(id) == some(end) }
+
+    _ = iwi.refuse_all(tapes, tom)
+    expect both.map(id => tom.status_of(id)) == ["allowed", "refused"]
+    wait(1h)
+    expect tom.status_of(study) == "awaiting"
+  })
+}
+
+test "filing an item back under the refusal and away again doesn't shake off its until" {
+  with_server(() => {
+    Lent { iwi, tom, tapes, tapu, hui, study, end, .. } = lend_for_an_hour()
+    iwi.file(hui, tapu)
+    wait(1h)
+    _ = iwi.refuse_all(tapes, tom)
+    iwi.file(hui, tapes)
+    expect tom.status_of(study) == "refused"
+    iwi.file(hui, tapu)
+    expect not tom.can_open(study) and tom.until_in(study) == some(end)
+  })
+}
+
+test "a giver's new end doesn't reach a carried until that a transfer has cut loose" {
+  with_server(() => {
+    (archive, iwi) = (enrol("Archive", "institution"), enrol("Iwi", "community"))
+    for party in [archive, iwi] { party.set_conditions(["research"]) }
+    (tom, tapes) = (enrol("Tom", "user"), archive.start_collection("Tapes"))
+    (hui, end) = (archive.add_recording(tapes, "Hui"), Clock.now() + 5s)
+    _ = archive.approve_all(tapes, tom, until: end)
+    study = tom.ask(hui, "research")
+    archive.file(hui, archive.start_collection("Reels"))
+    _ = archive.give([hui], [iwi])
+
+    wait(5s)
+    _ = archive.approve_all(tapes, tom, until: Clock.now() + 1h)
+    expect tom.status_of(study) == "awaiting" and tom.until_in(study) == some(end)
+    expect iwi.decide(study, "approved").text_at("status") == "allowed"
+  })
+}
