@@ -30,8 +30,8 @@ data Held { collection_id: Int, custodians: Map<Int, Restricted> }
 // A collection that has one custodian, and the `ask_first` that it last sent there.
 data Shelf { held: Held, sent_ask_first: List<Text> }
 
-// An `until` that a use brought along. `from` is the key in `standing` of the decision that lifts
-// it.
+// An `until` that a use brought along. `from` is the key in `standing` of the decision that it
+// follows.
 data Carried { item: Int, purpose: Text, until: Moment, from: (Int, Int, Text)? }
 
 // `named` is whom the giver named for each offered record. Items that were added later have
@@ -72,8 +72,9 @@ data World {
   pauses: Int = 0,
   merges: Int = 0,  // These two only come with standing decisions.
   ends: Int = 0,
-  carried_ends: Int = 0,  // These two only come with filing.
+  carried_ends: Int = 0,  // These only come with filing.
   filed_while_offered: Int = 0,
+  carried_under: Set<Text> = Set(),  // The stricter decisions that have replaced a carried until's.
 }
 
 // ## What the server shows
@@ -471,15 +472,81 @@ fn World.decide_for_all(edit self) {
     if @rng.below(3) > 0 { sent.until = Clock.now() + 30m + 1h * @rng.below(3) }
   }
 
-  collection_id = @held[item].collection_id
+  @send_standing(@held[item].collection_id, sent)
+}
+
+// Few replacements are stricter, so this goes looking for an approval to refuse or to end sooner.
+// Half of the time, it takes one that an `until` was carried from.
+fn World.tighten(edit self) {
+  var keys = if @rng.below(2) == 0 {
+    @standing.keys()
+  } else {
+    @carried.filter_map(each => each.from)
+  }
+
+  keys.retain(key => @standing[key].decision == "approved")
+  if keys.is_empty() { return }
+
+  key = copy keys[@rng.below(keys.size)]
+  var sent = Standing { ..copy @standing[key], reason: "Step {@step}" }
+  soon = Clock.now() + 30m
+  if @rng.below(2) == 0 and (sent.until else soon) > Clock.now() {
+    sent.until = min(sent.until else soon, soon)
+  } else {
+    sent = Standing { ..sent, decision: "refused", until: none, reopen: false }
+  }
+
+  @send_standing(key.1, sent)
+}
+
+fn World.send_standing(edit self, collection_id: Int, sent: Standing) {
+  (holder, purpose, before) = (@holder(sent.party_id), sent.purpose, list_uses(@user))
   reopen = if sent.reopen { some(true) } else { none }
   reply =
     holder.try_stand(collection_id, @user, sent.decision, purpose, sent.reason, sent.until, reopen)
   is_against = sent.decision == "approved" and @stances.get((holder.id, purpose)) is some(:refuses)
   expect reply.status() == if is_against { 409 } else { 200 }
   if is_against { return }
-  @carried.retain(each => each.from != some((holder.id, collection_id, copy purpose)))
-  @standing.put((holder.id, collection_id, purpose), sent)
+
+  key = (holder.id, collection_id, copy purpose)
+  if @standing.get(key) is some(earlier) and is_no_looser(sent, earlier) {
+    @check_nothing_widened(before)
+    if @carried.any(each => each.from == some(copy key)) { @carried_under.add(sent.decision) }
+  }
+
+  if sent.until is some(end) {
+    for edit each in @carried {
+      if each.from == some(copy key) { each.until = end }
+    }
+  } else if sent.decision == "approved" {
+    @carried.retain(each => each.from != some(copy key))
+  }
+
+  @standing.put(key, sent)
+}
+
+fn ends_no_later(one: Moment?, other: Moment?) -> Bool {
+  limit = other else return true
+  one is some(end) and end <= limit
+}
+
+fn is_no_looser(new: Standing, earlier: Standing) -> Bool {
+  new.decision == "refused"
+    or (earlier.decision == "approved"
+      and new.reopen == earlier.reopen
+      and ends_no_later(new.until, earlier.until))
+}
+
+// No use has opened or will last longer, even a withdrawn one, wherever its item is filed.
+fn World.check_nothing_widened(self, before: [SeenUse]) {
+  for at, now in list_uses(@user) {
+    expect before[at].status == "allowed" or not @user.can_open(now.id)
+    for place, answer in now.custodians {
+      was = before[at].custodians[place]
+      expect was.consent == "allowed" or answer.consent != "allowed"
+      expect answer.consent == "refused" or ends_no_later(answer.until, was.until)
+    }
+  }
 }
 
 data ListedStanding is Json { id: Int, party_id: Int, purpose: Text }
@@ -1011,11 +1078,12 @@ test "nor does one in which items are filed elsewhere, under open offers and unt
     var world = new_world(seed)
 
     // Nothing can be filed once it's held jointly, so this begins before any transfer.
-    while world.carried.size < 3 {
+    while world.carried.size < 3 or world.carried_under.size < 2 {
       world.step += 1
       expect world.step <= 300
       world.decide_for_all()
       world.file()
+      if world.rng.below(3) == 0 { world.tighten() }
       world.check_all()
     }
 
@@ -1025,10 +1093,11 @@ test "nor does one in which items are filed elsewhere, under open offers and unt
         or world.filed_while_offered == 0 {
       world.step += 1
       expect world.step <= 300
-      match world.rng.below(12) {
+      match world.rng.below(14) {
         0..=3 => world.decide_for_all()
         4 => world.remove_standing()
         5 => wait(1h)
+        6..=7 => world.tighten()
         else => world.file()
       }
 
