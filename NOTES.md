@@ -1,8 +1,7 @@
 # Notes
 
 ## Open questions
-- **Should filing an item elsewhere lift an `until` on its uses?** It doesn't. A filed item goes by its new collection's standing decisions in place of the old one's, but rule 12 says that a use which an `until` covered stays closed after it. So the uses that the item already has keep that end, even one that's still to come, and even under a standing approval in the new collection.
-- **Should an inherited use go on when its item is filed under an `ask_first` that the custodian sent?** It doesn't. An item's decisions come with it, but rule 9 says that only the custodian's own approval counts there. So the use is paused, as it would have been if the item had been there when the list was sent.
+None.
 
 ## Rules that must always hold
 1. Every item always has at least one custodian.
@@ -16,10 +15,11 @@
 9. While a purpose is in an `ask_first` that a custodian sent for a collection, only its own approval, of the use or a standing one, counts as its consent to that purpose there.
 10. A community that neither holds a record nor is named for it learns nothing of what another's statement says.
 11. While a custodian has a standing refusal, that user opens nothing that it covers for that purpose, however they ask.
-12. After an `until`, a use that it covered opens only if a custodian has approved that very use, or has replaced or removed that decision. No transfer changes that.
+12. After an `until`, a use that it covered opens only if a custodian has approved that very use, or has removed that decision or replaced it with an approval. No transfer changes that.
 13. Only custodians ever see a standing decision's `reason`.
 14. Filing an item in another collection never changes who holds it.
 15. A custodian's refusal of one particular use goes with the item, wherever it's filed.
+16. Replacing a standing approval with a refusal, or only bringing its end forward, never opens any use or lets one last longer, wherever its item is filed.
 
 ## Other rules
 **Parties**
@@ -41,8 +41,9 @@
 - The item keeps its id, `added_at`, uses, decisions, concerns and claims, and its place in an open offer. It goes by the new collection's restrictions and standing decisions in place of the old one's, so it leaves behind inherited terms and standing refusals too.
 - Its `granted_before` uses are paused if their purpose is in an `ask_first` that the custodian sent for the new collection. They go on past one that it only inherited. Filing the item back doesn't restore the grant.
 - Older versions didn't record which lists were sent. A purpose in one of their lists counts as sent, unless that collection still had a `granted_before` use for it at the upgrade.
-- Each use that the item has, even a withdrawn one, keeps the `until` that covered it, and so does asking for it again. It's shown in each custodian's answer, and the earliest counts. The old collection's approval is left behind, and so is its `until` for anyone who hadn't asked.
-- Replacing or removing the decision that the `until` came from lifts it. Once the item or that decision's collection has left in a transfer, or the item has been shared, only approving the use opens it.
+- Each use that the item has, even a withdrawn one, keeps the `until` that covered it, and so does asking for it again. That holds for an end that's still to come, and under a standing approval in the new collection. It's shown in each custodian's answer, and the earliest counts. The old collection's approval is left behind, and so is its `until` for anyone who hadn't asked.
+- That `until` follows the decision that it came from, on withdrawn uses too. An approval with an `until` makes that the use's end, whether it's earlier, later or the same. A refusal leaves the end as it was, and doesn't itself reach the filed item. Removing the decision, or an approval with no end, lifts it.
+- Once the item or that decision's collection has left in a transfer, or the item has been shared, none of those changes the end, and only approving the use opens it after that.
 
 **Uses**
 - A purpose that a custodian's conditions neither allow nor refuse needs its decision, on the use or a standing one. So does one in the collection's `ask_first`. A new party allows nothing without being asked.

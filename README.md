@@ -1,12 +1,12 @@
 # Returning Records to Communities
 
-An HTTP service, on Postgres, that transfers collections from institutions to the communities that they concern. SPEC.md is the brief. NOTES.md has the detailed rules, and the open questions.
+An HTTP service, on Postgres, that transfers collections from institutions to the communities that they concern. SPEC.md is the brief. NOTES.md has the detailed rules.
 
 A custodian names the communities that each record concerns, and offers each community its part of a collection. When a community accepts, the service divides the collection, moves the records with their transcripts and descriptions, and lists the existing uses that need a new decision. A record that concerns several communities is held jointly, and a contested one stays where it is.
 
 A custodian answers each use, or makes a *standing decision* about all of one user's uses of a collection for a purpose. An approval may have an end, and a refusal also covers the records' transcripts and descriptions, wherever they're kept. A transfer passes on refusals and ends, but never an approval.
 
-A custodian can file an item in another collection, if it holds both alone. The item then goes by that collection's restrictions and standing decisions. Its uses keep their decisions and any end that covered them, but an inherited one is paused by an `ask_first` that the custodian sent there.
+A custodian can file an item in another collection, if it holds both alone. The item then goes by that collection's restrictions and standing decisions. Its uses keep their decisions, but an inherited one is paused by an `ask_first` that the custodian sent there. They also keep any end that covered them. That moves when the approval that it came from gets a new end, and stays when a refusal replaces the approval.
 
 ## Running it
 
@@ -114,9 +114,9 @@ Reading the clock is only tested. So are the routes that make, list and remove s
 - While a use has a carried `until` that has come, it's only allowed if every custodian has approved that very use. After a transfer, that takes the recipient's earlier approval.
 - An acceptance always takes the step that stops the giver from lifting the carried `until`s of what moves.
 
-Which `until`s are carried, and when one is lifted, are only tested. So is that the item's refusals, other decisions, concerns, claims and offers come with it.
+Which `until`s are carried, and when one is moved or lifted, are only tested. So is that the item's refusals, other decisions, concerns, claims and offers come with it.
 
-Filing can open a use, since it leaves behind the old collection's standing refusals, `ask_first` and inherited terms. So can replacing or removing the decision that a carried `until` came from, even if the replacement is a refusal.
+Filing can open a use, since it leaves behind the old collection's standing refusals, `ask_first` and inherited terms.
 
 **Proved, of what a transfer does to custodians and uses:**
 - A transfer opens no use that was closed. Nor does it open a request that hasn't been made yet, or one that's withdrawn and made again. That last assumes that asking again keeps just `refused` and `not_granted_before`, which is only tested.
@@ -148,6 +148,7 @@ Dividing a collection so that its other items stay behind is only tested, though
 - **What awaits a custodian.** The list of uses is compared with the rule of consent in each of its cases, under every pair of standing decisions on an item and its record, with and without a carried `until`.
 - **Writes that overlap.** The proofs go by the rows that an acceptance loaded, and locks keep those from changing before it commits. A script holds an acceptance at its commit and sends each kind of write. One that's answered meanwhile has to be honoured, and a stranger's mustn't make it start again. It also overlaps a refusal with asking again, a standing refusal with a request, `ask_first` with decisions on the uses that it pauses, and filing with `ask_first` and with changes to an `until`.
 - **Refusals.** Refusing a withdrawn use reaches the user's latest, and asking again doesn't shake that off.
+- **Stricter standing decisions.** In the random histories, no use opens or lasts longer when an approval is replaced with a refusal or an earlier end, wherever its item is filed.
 - **How collections are divided,** which part keeps the id, and that a restriction which is left out stays as it is.
 
 The tests include random histories, with restrictions, terms, standing decisions, filing, and offers that overlap or go stale. There are also races, crashes during an acceptance, and transfers of 10,000 and 30,000 items through the built program, the first with 2,000 standing decisions and the second while others are writing. Run by hand, accepting 150,000 items took 40 seconds, and so did 100,000 items with 100,000 standing decisions. Pausing 300,000 uses took two seconds, and so did filing an item with 100,000 uses that each had an `until`. Accepting 300,000 items needs more temporary space than the tests' Postgres allows.

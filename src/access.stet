@@ -395,8 +395,12 @@ pub fn carry_untils(
     """)
 }
 
-// For a standing decision that its custodian has replaced or removed. It has to be one statement:
-// Postgres then waits for an acceptance that's detaching a row, and leaves that row.
+// These two have a carried `until` follow the standing decision that it came from. Each has to be
+// one statement: Postgres then waits for an acceptance that's detaching a row, and leaves that row.
+pub fn move_carried_untils(edit tx: Tx, _: LockedCollection, standing_id: Int, until: Moment) {
+  tx.execute("update {CarriedUntil.rows()} set until = {until} where standing_id = {standing_id}")
+}
+
 pub fn lift_carried_untils(edit tx: Tx, _: LockedCollection, standing_id: Int) {
   tx.execute("delete from {CarriedUntil.rows()} where standing_id = {standing_id}")
 }

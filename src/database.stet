@@ -257,9 +257,8 @@ pub Migrations is db.Schema {
     ),
 
     // An `until` that covered a use before its item was filed elsewhere. `standing_id` is the
-    // decision whose replacement or removal lifts it, if any. It's no foreign key, since the row
-    // has to outlast a decision that a transfer deletes. An older build would let a user past the
-    // end.
+    // decision that it follows, if any. It's no foreign key, since the row has to outlast a
+    // decision that a transfer deletes. An older build would let a user past the end.
     db.step(
       "create_carried_until",
       """

@@ -356,7 +356,7 @@ test "an until only follows the filed item's own uses, even withdrawn ones, and 
   })
 }
 
-test "each carried until counts until its own decision is replaced or removed" {
+test "each carried until follows its own decision, and the earliest counts" {
   with_server(() => {
     Lent { iwi, tom, tapes, tapu, hui, study, end, .. } = lend_for_an_hour()
     second = iwi.approve_all(tapu, tom, until: end + 1h)
@@ -365,9 +365,12 @@ test "each carried until counts until its own decision is replaced or removed" {
     wait(2h)
     expect tom.until_in(study) == some(end)
 
-    _ = iwi.approve_all(tapes, tom, until: Clock.now() + 1h)
+    later = Clock.now() + 1h
+    first = iwi.approve_all(tapes, tom, until: later)
     expect tom.until_in(study) == some(end + 1h) and not tom.can_open(study)
     expect iwi.delete("/standing-decisions/{second}").status() == 204
+    expect tom.until_in(study) == some(later) and tom.can_open(study)
+    expect iwi.delete("/standing-decisions/{first}").status() == 204
     expect tom.until_in(study) is none and tom.can_open(study)
   })
 }

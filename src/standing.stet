@@ -59,7 +59,15 @@ fn decide(me: Party, edit tx: Tx, id: Int, new: NewStanding) -> Saved {
       reopen = excluded.reopen, decided_at = excluded.decided_at
     returning id
     """))
-  access.lift_carried_untils(edit tx, collection, saved.id)
+
+  // A refusal doesn't reach the items that were filed elsewhere, so their uses keep their end.
+  if new.decision is :approved {
+    match until {
+      some(end) => access.move_carried_untils(edit tx, collection, saved.id, end)
+      none => access.lift_carried_untils(edit tx, collection, saved.id)
+    }
+  }
+
   saved
 }
 

@@ -224,6 +224,8 @@ WRITES = {
     "replace a standing refusal": lambda w: w.stand(w.tapes, "exhibition", "approved"),
     "remove a standing refusal": lambda w: (w.archive, "DELETE", f"/standing-decisions/{w.bar}"),
     "replace a carried until": lambda w: w.stand(w.boxes, "research", "approved"),
+    "bring a carried until forward": lambda w: w.stand(w.boxes, "research", "approved", until="2997-01-01T00:00:00Z"),
+    "refuse past a carried until": lambda w: w.stand(w.boxes, "research", "refused"),
     "remove a carried until": lambda w: (w.archive, "DELETE", f"/standing-decisions/{w.grant}"),
     "replace an until": lambda w: w.stand(w.tapes, "teaching", "approved"),
 }
@@ -347,6 +349,8 @@ def run():
     pairs += itertools.permutations([each for each in WRITES if each.startswith("file the")], 2)
     pairs += itertools.permutations(["file the record elsewhere", "replace an until"])
     pairs += itertools.permutations(["file the record back", "remove a carried until"])
+    pairs += itertools.permutations(["file the record back", "bring a carried until forward"])
+    pairs += itertools.permutations(["file the record back", "refuse past a carried until"])
     for first, second in dict.fromkeys(pairs):
         overlapping_writes_end_as_they_would_one_at_a_time(first, second, is_mixed=True)
 
