@@ -35,6 +35,17 @@ def ok(*request):
     return body
 
 
+def timed(*request):
+    """Returns the reply's body, and how many seconds it took."""
+    began = time.monotonic()
+    return ok(*request), time.monotonic() - began
+
+
+def sql(statements):
+    command = ["psql", os.environ["DATABASE_URL"], "-qAt", "-v", "ON_ERROR_STOP=1", "-c", statements]
+    return subprocess.check_output(command, text=True).splitlines()
+
+
 def enrol(name, kind):
     party = ok(ADMIN, "POST", "/parties", {"name": name, "kind": kind})["id"]
     return party, ok(ADMIN, "POST", f"/parties/{party}/token")["token"]
@@ -64,3 +75,15 @@ def running():
     finally:
         server.terminate()
         server.wait()
+
+
+@contextlib.contextmanager
+def running_afresh():
+    """Runs it on new tables, whose statistics only change when the script runs `analyze`."""
+    tables = "select tablename from pg_tables where schemaname = 'public'"
+    sql("set client_min_messages = warning;" + "".join(f"drop table {each} cascade;" for each in sql(tables)))
+    functions = "select oid::regprocedure from pg_proc where pronamespace = 'public'::regnamespace"
+    sql("".join(f"drop function {each};" for each in sql(functions)))
+    with running():
+        sql("".join(f"alter table {each} set (autovacuum_enabled = false);" for each in sql(tables)))
+        yield
