@@ -1,5 +1,6 @@
 // Accepting a transfer. It's one transaction, which asks placement.stet where each record goes and
-// succession.stet what the community inherits, and saves their answers.
+// succession.stet what the community inherits, and saves their answers. Its statements are written
+// as plans.stet says.
 import error
 import json { Json }
 import sql { Row }
@@ -12,6 +13,7 @@ import ./concerns
 import ./conditions
 import ./consent { Covers, Decisions, Purpose, Restrictions, StandingDecision }
 import ./placement { Claim, Outcome, Standing }
+import ./plans
 import ./standing
 import ./succession { Succession }
 import ./transfers { Transfer }
@@ -81,9 +83,11 @@ fn accept(me: Party, edit tx: Tx, id: Int) -> Accepted {
 
   transfer = transfers.close(me, edit tx, id, :accepted)
   wait_out_locks(edit tx)
+  plans.follow_indexes(edit tx)
   record_ids = tx.all<ItemId>("""
     select distinct place.record_id
-    from {access.offered_items(me)} join {access.places()} place on place.id = offered_item.item_id
+    from {access.offered_items(me)} cross join lateral (
+      select record_id from {access.places()} place where id = offered_item.item_id offset 0) place
     where offered_item.transfer_id = {id}
     """)
 
@@ -105,6 +109,7 @@ fn accept(me: Party, edit tx: Tx, id: Int) -> Accepted {
 
   detach_carried_untils(edit tx, placed.filter(item => item.outcome.moves).map(item => item.id))
   outset = read_outset(edit tx, placed)
+  plans.save_new_plans(edit tx)
 
   // If nothing of a collection stays behind, the last part to move keeps its id. That's the shared
   // part, since the giver still holds it.
@@ -145,8 +150,8 @@ fn lock_for_acceptance(edit tx: Tx, transfer: Transfer, record_ids: [ItemId]) {
   // With the records locked, their items stay in these collections.
   _ = tx.all<Int>("""
     select id from {every_row.collections}
-    where id in (select item.collection_id from {every_row.items}
-      where item.record_id = any({record_ids}::uuid[]))
+    where id = any(array(select distinct item.collection_id from {every_row.items}
+      where item.record_id = any({record_ids}::uuid[])))
     order by id for no key update
     """)
 }
@@ -166,9 +171,10 @@ pub fn place_records(
   record_ids: [ItemId],
 ) -> List<Placed> {
   members = tx.all<Member>("""
-    select place.id, place.collection_id, place.record_id, offered_item.community_ids as offered_for
-    from {access.places()} place left join {access.offered_items(me)}
-      on offered_item.item_id = place.id and offered_item.transfer_id = {transfer.id}
+    select place.id, place.collection_id, place.record_id,
+      (select offered_item.community_ids from {access.offered_items(me)}
+        where offered_item.transfer_id = {transfer.id} and offered_item.item_id = place.id) as offered_for
+    from {access.places()} place
     where place.record_id = any({record_ids}::uuid[]) order by place.collection_id
     """)
   custodians = conditions.load_custodians_without_terms(
@@ -450,7 +456,7 @@ fn save_standing(edit tx: Tx, collection_id: Int, kept: [Kept]) {
     from unnest({kept.map(each => each.standing.id)}::bigint[], {kept.map(each => each.party_id)}::bigint[],
       {kept.map(each => each.standing.decision)}::text[], {kept.map(each => each.standing.reopen)}::boolean[])
       as kept (id, party_id, decision, reopen)
-    join {all_standing} on standing_decision.id = kept.id
+    cross join lateral (select * from {all_standing} where id = kept.id offset 0) standing_decision
     order by kept.id, kept.party_id
     on conflict (collection_id, user_id, purpose, party_id) do update
     set decision = excluded.decision, reason = excluded.reason, until = excluded.until,
@@ -489,11 +495,12 @@ data Use is Row {
 // Withdrawn uses get new decisions too, since asking again revives their refusals.
 fn load_uses(edit tx: Tx, item_ids: [ItemId]) -> List<Use> {
   tx.all<Use>("""
-    select item_use.id, item_id, record_id, user_id, purpose, state = 'live' as is_live,
+    select item_use.id, item_id, user_id, purpose, state = 'live' as is_live,
+      (select place.record_id from {access.places()} place where place.id = item_use.item_id) as record_id,
       (select min(carried.until) from {access.carried_untils()} carried
         where (carried.item_id, carried.user_id, carried.purpose)
           = (item_use.item_id, item_use.user_id, item_use.purpose)) as carried_until
-    from {access.for_handover().uses} join {access.places()} place on place.id = item_use.item_id
+    from {access.for_handover().uses}
     where item_id = any({item_ids}::uuid[]) and state <> 'replaced'
     """)
 }
@@ -592,31 +599,31 @@ fn is_carried_out(edit tx: Tx, transfer: Transfer) -> Bool {
 
   // Each offered item is held as its outcome says.
   misplaced = tx.all<ItemId>("""
-    select place.id
-    from {every_row.offered_items} join {access.places()} place on place.id = offered_item.item_id
+    select offered_item.item_id
+    from {every_row.offered_items} cross join lateral (
+      select array(select custody.party_id from {every_row.custody}
+        where custody.collection_id = place.collection_id) as party_ids
+      from {access.places()} place where place.id = offered_item.item_id offset 0) held
     where offered_item.transfer_id = {transfer.id} and (
       offered_item.outcome is null
-      or (offered_item.outcome in ('handed_over', 'shared') and not exists (
-        select 1 from {every_row.custody}
-        where custody.collection_id = place.collection_id and custody.party_id = {transfer.recipient_id}))
-      or (offered_item.outcome in ('handed_over', 'no_longer_held')) = exists (
-        select 1 from {every_row.custody}
-        where custody.collection_id = place.collection_id and custody.party_id = {transfer.giver_id}))
+      or (offered_item.outcome in ('handed_over', 'shared') and {transfer.recipient_id} <> all(held.party_ids))
+      or (offered_item.outcome in ('handed_over', 'no_longer_held')) = ({transfer.giver_id} = any(held.party_ids)))
     """)
 
   // Each live use of what moved is in the report, and no use is left with the word of a giver that
   // has gone, which would count for nothing.
   missed = tx.all<Int>("""
     select item_use.id
-    from {every_row.offered_items} join {every_row.uses} on item_use.item_id = offered_item.item_id
+    from {every_row.offered_items} cross join lateral (
+      select id, state from {every_row.uses} where item_id = offered_item.item_id offset 0) item_use
     where offered_item.transfer_id = {transfer.id} and item_use.state <> 'replaced'
       and offered_item.outcome in ('handed_over', 'shared') and (
         (item_use.state = 'live' and not exists (
           select 1 from {every_row.transferred_uses}
-          where transferred_use.transfer_id = {transfer.id} and transferred_use.use_id = item_use.id))
+          where transferred_use.transfer_id = {transfer.id} and transferred_use.use_id = item_use.id offset 0))
         or (offered_item.outcome = 'handed_over' and exists (
           select 1 from {every_row.decisions}
-          where decision.use_id = item_use.id and decision.party_id = {transfer.giver_id})))
+          where decision.use_id = item_use.id and decision.party_id = {transfer.giver_id} offset 0)))
     """)
 
   misplaced.is_empty() and missed.is_empty()
