@@ -272,5 +272,23 @@ pub Migrations is db.Schema {
         create index carried_until_by_standing on carried_until (standing_id)
         """,
     ).block_rollback(),
+
+    // It's the same rule, but finds each transfer by its id. With a join, Postgres could check
+    // every item again for each collection or transfer that the recipient already had.
+    db_rules.always(
+      "custodians_have_accepted_each_item",
+      "item",
+      """
+        not exists (
+          select 1 from custody
+          where custody.collection_id = item.collection_id and custody.party_id <> item.added_by
+            and not exists (
+              select 1 from offered_item
+              where offered_item.item_id = item.id and offered_item.outcome in ('handed_over', 'shared')
+                and custody.party_id = (select transfer.recipient_id from transfer
+                  where transfer.id = offered_item.transfer_id and transfer.state = 'accepted')))
+        """,
+    ),
+    db_rules.drop("custodians_have_accepted"),
   ]
 }

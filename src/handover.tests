@@ -2,7 +2,7 @@ import keys
 import server/db
 import server/scenarios
 import server/test_db
-import ./scene { Actor, breaks, enrol, test_keys, with_server }
+import ./scene { Actor, breaks, enrol, execute, test_keys, with_server }
 
 with scenarios
 with Keys, keys.KeyChecks = test_keys()
@@ -54,9 +54,29 @@ test "the database refuses a custodian who hasn't accepted" {
     archive.name(archive.add_recording(tapes, "Waiata"), [iwi.id])
     _ = archive.offer(tapes, iwi)
 
-    rule = "custodians_have_accepted"
+    rule = "custodians_have_accepted_each_item"
     expect breaks(rule, "insert into custody (collection_id, party_id) values ({tapes}, {iwi.id})")
     expect breaks(rule, "update item set collection_id = {own}")
+  })
+}
+
+test "it takes that party's own accepted transfer, in which the item moved" {
+  (state, outcome) = (each(transfers.State.all), each(Outcome.all))
+  with_server(() => {
+    (archive, iwi, hapu) = three_parties()
+    (tapes, _) = one_record(archive, [iwi.id])
+    _ = archive.offer(tapes, iwi)
+    execute("update offered_item set outcome = {outcome}")
+    execute("update transfer set state = {state}")
+
+    for party in [hapu, iwi] {
+      has_accepted =
+        party.id == iwi.id and state is :accepted and outcome is (:handed_over | :shared)
+      expect has_accepted != breaks(
+        "custodians_have_accepted_each_item",
+        "insert into custody (collection_id, party_id) values ({tapes}, {party.id})",
+      )
+    }
   })
 }
 
