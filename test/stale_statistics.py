@@ -18,7 +18,7 @@ EARLIER = {"nothing": [], "a trial": [100], "a few records": [1] * 8, "many tran
 MOMENTS = ["never", "first transfer", "last transfer", "load", "offer"]
 
 # How long each call may take, in acceptances that have no history and the best statistics.
-LIMITS = {"offer": 1, "acceptance": 2.5}
+LIMITS = {"offer": 1, "acceptance": 2.5, "page": 0.4}
 
 
 def return_a_few(archive, count, barred_id):
@@ -26,6 +26,15 @@ def return_a_few(archive, count, barred_id):
     refusal = {"user_id": barred_id, "purpose": "research", "decision": "refused"}
     ok(archive.token, "PUT", f"/collections/{collection}/standing-decisions", refusal)
     archive.accept(archive.offer(collection))
+
+
+def slowest_page(archive):
+    """Each party lists its uses in each way. Postgres may keep a plan that it has used five times."""
+    of_tom = f"user_id={archive.tom_id}"
+    return max(
+        timed(party, "GET", f"/uses?{query}")[1]
+        for party in (archive.iwi, archive.token, archive.tom)
+        for query in ("", "awaiting=true", of_tom, f"{of_tom}&awaiting=true&limit=1"))
 
 
 def load(archive, is_divided):
@@ -62,6 +71,7 @@ def time_return(earlier, moment, is_divided):
             if at == 0:
                 reach("first transfer")
         reach("last transfer")
+        slowest_page(archive)
         tapes = load(archive, is_divided)
         reach("load")
         seconds = {}
@@ -70,6 +80,7 @@ def time_return(earlier, moment, is_divided):
         reach("offer")
         accepted, seconds["acceptance"] = archive.accept(offer["id"])
         assert accepted["handed_over"] == RECORDS + RECORDS // 4, accepted
+        seconds["page"] = slowest_page(archive)
         return seconds
 
 
