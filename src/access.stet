@@ -266,8 +266,43 @@ pub fn own_uses(me: Party, _: LockedRecord) -> sql.Writable<Uses, sql.Everyone> 
   Uses.rows().restrict_to("user_id = {me.id}")
 }
 
+// This asks about one use at a time, as plans.stet says to, so it doesn't read all that's held.
 fn all_visible_uses(me: Party) -> sql.Writable<Uses, sql.Everyone> {
-  Uses.rows().where_any(["user_id = {me.id}", "item_id in (select item.id from {held_items(me)})"])
+  Uses.rows().where("""
+    user_id = {me.id} or exists (
+      select 1 from {own_custody(me)} where custody.collection_id
+        = (select item.collection_id from {Items.rows()} where item.id = item_use.item_id) offset 0)
+    """)
+}
+
+// What a list of uses is filtered by. These are for finding a page's ids, and the uses that it
+// shows have to come from `visible_uses`.
+pub data UseKey is Row { id: Int, item_id: ItemId, user_id: Int, purpose: Purpose, state: Text }
+
+pub fn all_use_keys() -> sql.Rows<UseKey> {
+  "select id, item_id, user_id, purpose, state from {Uses.rows()}"
+}
+
+pub fn visible_use_keys(me: Party, ids: [Int]) -> sql.Rows<UseKey> {
+  "select id, item_id, user_id, purpose, state from {visible_uses(me)} where id = any({ids})"
+}
+
+// This goes through each item that the caller holds.
+pub fn held_use_keys(me: Party) -> sql.Rows<UseKey> {
+  """
+    select asked.* from {own_custody(me)}
+    cross join lateral (
+      select id from {Items.rows()} where item.collection_id = custody.collection_id offset 0) item
+    cross join lateral (select * from {all_use_keys()} asked where asked.item_id = item.id offset 0) asked
+    order by asked.id offset 0
+    """
+}
+
+pub fn held_or_own_use_keys(me: Party) -> sql.Rows<UseKey> {
+  """
+    select * from {held_use_keys(me)} held where user_id <> {me.id}
+    union all select * from {all_use_keys()} own where user_id = {me.id}
+    """
 }
 
 // Asking again starts with no approvals, but it mustn't be a way to shake off a refusal.

@@ -4,15 +4,16 @@
 import error
 import json { Json }
 import sql { Row }
-import server/db { Page, Tx }
+import server/db { Page, PageRequest, Tx }
 import server/http { Created }
 import server/owned
 import server/row
 import server/verbs { Verbs }
-import ./access { Decided, ItemId, LockedRecord, Party, Subject }
+import ./access { Decided, ItemId, LockedRecord, Party, Subject, UseKey }
 import ./conditions
 import ./consent { Consent, Covers, Custodians, Decision, Decisions, Purpose }
 import ./items
+import ./plans
 import ./standing { BySubject }
 
 pub fn add_routes(edit router: http.Router<Text>) {
@@ -129,39 +130,35 @@ fn seen_by(me: Party) -> sql.Rows<Use> {
     """
 }
 
-data UseId is Row { id: Int }
-
-// The uses for which `Custodian.consent` says that the caller is still to answer. It's said again
-// in SQL so that the list can be paged, and it decides nothing about access. A test compares the
-// two in every case. A use is repeated for each carried `until` that has come.
-fn awaiting(me: Party) -> sql.Rows<UseId> {
+// Those of these uses for which `Custodian.consent` says that the caller is still to answer. It's
+// said again in SQL so that the list can be paged, and it decides nothing about access. A test
+// compares the two in every case. plans.stet says why each join is a subquery.
+fn awaiting(me: Party, candidates: sql.Rows<UseKey>) -> sql.Rows<UseKey> {
   """
-    select item_use.id
-    from {access.visible_uses(me)}
-    join {access.places()} place on place.id = item_use.item_id
-    join {access.holdings()} mine
-      on mine.collection_id = place.collection_id and mine.party_id = {me.id}
-    left join {access.decisions()} decided
-      on decided.use_id = item_use.id and decided.party_id = {me.id}
-    left join {access.standing_decisions()} on_item
-      on (on_item.collection_id, on_item.user_id, on_item.purpose, on_item.party_id)
-        = (place.collection_id, item_use.user_id, item_use.purpose, {me.id})
-    left join {access.places()} record on record.id = place.record_id
-    left join {access.standing_decisions()} on_record
-      on (on_record.collection_id, on_record.user_id, on_record.purpose, on_record.party_id)
-        = (record.collection_id, item_use.user_id, item_use.purpose, {me.id})
-    left join {access.carried_untils()} carried
-      on (carried.item_id, carried.user_id, carried.purpose)
-        = (item_use.item_id, item_use.user_id, item_use.purpose) and carried.until <= now()
-    where item_use.state = 'live' and item_use.purpose <> all(mine.refused) and case
+    select asked.* from {candidates} asked
+    cross join lateral (select * from {access.places()} place where id = asked.item_id offset 0) place
+    cross join lateral (select * from {access.holdings()} holding
+      where collection_id = place.collection_id and party_id = {me.id} offset 0) mine
+    left join lateral (select * from {access.decisions()} decided
+      where use_id = asked.id and party_id = {me.id} offset 0) decided on true
+    left join lateral (select * from {access.standing_decisions()} stood
+      where (collection_id, user_id, purpose, party_id)
+        = (place.collection_id, asked.user_id, asked.purpose, {me.id}) offset 0) on_item on true
+    left join lateral (select * from {access.standing_decisions()} stood
+      where place.record_id <> place.id and (collection_id, user_id, purpose, party_id) = (
+        (select record.collection_id from {access.places()} record where record.id = place.record_id),
+        asked.user_id, asked.purpose, {me.id}) offset 0) on_record on true
+    where asked.state = 'live' and asked.purpose <> all(mine.refused) and case
       when 'refused' in (decided.decision, on_item.decision, on_record.decision) then false
       when decided.decision = 'approved' then false
-      when on_item.until <= now() or carried.until <= now() then true
+      when on_item.until <= now() or exists (select 1 from {access.carried_untils()} carried
+        where (carried.item_id, carried.user_id, carried.purpose) = (asked.item_id, asked.user_id, asked.purpose)
+          and carried.until <= now() offset 0) then true
       when 'not_granted_before' in (decided.decision, on_item.decision, on_record.decision)
         then on_item.reopen is not true
       when on_item.decision = 'approved' then false
-      when decided.decision = 'granted_before' then item_use.purpose <> all(mine.allowed)
-      else item_use.purpose <> all(mine.allowed) or item_use.purpose = any(mine.ask_first) end
+      when decided.decision = 'granted_before' then asked.purpose <> all(mine.allowed)
+      else asked.purpose <> all(mine.allowed) or asked.purpose = any(mine.ask_first) end
     """
 }
 
@@ -295,16 +292,44 @@ fn views(edit tx: Tx, found: [Use]) -> List<UseView> {
 
 data Filter is http.Query { item_id: ItemId?, user_id: Int?, awaiting: Bool = false }
 
+fn Filter.by_item_and_user(self, take keys: sql.Rows<UseKey>) -> sql.Rows<UseKey> {
+  var rows = keys
+  if @item_id is some(id) { rows = rows.where("item_id = {id}") }
+  if @user_id is some(id) { rows = rows.where("user_id = {id}") }
+  rows
+}
+
 fn list_uses(me: Party, edit tx: Tx, filter: Filter, paging: owned.Wanted<100>) -> Page<UseView> {
-  var rows = seen_by(me)
-  if filter.item_id is some(id) { rows = rows.where("item_id = {id}") }
-  if filter.user_id is some(id) { rows = rows.where("user_id = {id}") }
-  if filter.awaiting {
-    rows = rows.where("id in (select open.id from {awaiting(me)} open)")
+  plans.follow_indexes(edit tx)
+  page = find_page(me, edit tx, filter, paging.page())
+  ids = page.items.map(each => each.id)
+  found = tx.all<Use>("select * from {seen_by(me)} seen where id = any({ids}) order by id")
+  Page { items: views(edit tx, found), next: page.next }
+}
+
+data UseId is Row { id: Int }
+
+const look_ahead = 1000
+
+// A large party's page is usually among the next few uses of anyone's. If it isn't, this goes
+// through what the caller holds, so a small party never waits for a large one's uses to be read.
+fn find_page(me: Party, edit tx: Tx, filter: Filter, wanted: PageRequest) -> Page<UseId> {
+  ahead = tx.page<UseId>(filter.by_item_and_user(access.all_use_keys()), "id", PageRequest {
+    after: wanted.after,
+    limit: look_ahead,
+  })
+
+  near = access.visible_use_keys(me, ahead.items.map(each => each.id))
+  page = tx.page<UseId>(if filter.awaiting { awaiting(me, near) } else { near }, "id", wanted)
+  if page.next is not none or ahead.next is none { return page }
+
+  all = if filter.awaiting {
+    awaiting(me, access.held_use_keys(me))
+  } else {
+    access.held_or_own_use_keys(me)
   }
 
-  page = tx.page<Use>(rows, "id", paging.page())
-  Page { items: views(edit tx, page.items), next: page.next }
+  tx.page<UseId>(filter.by_item_and_user(all), "id", wanted)
 }
 
 fn show_use(me: Party, edit tx: Tx, id: Int) -> UseView {

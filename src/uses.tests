@@ -365,3 +365,72 @@ test "another party's terms can't break a custodian's list of uses" {
     expect listed.status() == 200 and listed.int_at("items.99.id") == study
   })
 }
+
+// ## Paging
+
+data Asked { id: Int, item: Text, user_id: Int, is_live: Bool }
+data ListedPage is Json { items: List<Listed>, next: Text? }
+
+fn Actor.every_page(self, query: Str) -> List<Int> {
+  var ids = List<Int>(), after = ""
+  loop {
+    page = json.decode<ListedPage>(@get("/uses?{query}&after={after}").body)
+    expect ids.is_empty() or not page.items.is_empty()
+    ids.extend(page.items.map(each => each.id))
+    after = page.next else return ids
+  }
+}
+
+// A page is looked for among the next 1,000 uses, and then among all that the caller can see.
+test "the pages have each use once, however many others lie between" {
+  (gap, is_gap_held) = (each(997, 1000), each(false, true))
+  with_server(() => {
+    (iwi, hapu, tom) = (enrol("Iwi", "community"), enrol("Hapū", "community"), enrol("Tom", "user"))
+    (hui, haka) = (
+      iwi.add_recording(iwi.start_collection("Tapes"), "Hui"),
+      iwi.add_recording(iwi.start_collection("Reels"), "Haka"),
+    )
+    theirs = hapu.add_recording(hapu.start_collection("Theirs"), "Waiata")
+
+    var all = List<Asked>()
+    for purpose in ["research", "teaching", "cultural"] {
+      if not all.is_empty() {
+        item = if is_gap_held { hui[..] } else { theirs[..] }
+        execute("""
+          insert into item_use (item_id, user_id, purpose, note, state)
+          select {item}::text::uuid, {tom.id}, 'research', '', 'replaced' from generate_series(1, {gap})
+          """)
+        for _ in 0..gap {
+          all.push(Asked { id: all.size + 1, item, user_id: tom.id, is_live: false })
+        }
+      }
+
+      for item in [hui, haka, theirs] {
+        for user in [tom, iwi] {
+          all.push(Asked { id: user.ask(item, purpose), item, user_id: user.id, is_live: true })
+        }
+      }
+    }
+
+    limit = if is_gap_held { 100 } else { 2 }
+    for is_awaiting in [false, true] {
+      seen = all.filter(each => if is_awaiting {
+        each.item != theirs and each.is_live
+      } else {
+        each.item != theirs or each.user_id == iwi.id
+      })
+
+      query = "limit={limit}&awaiting={is_awaiting}"
+      expect iwi.every_page(query) == seen.map(each => each.id)
+      for user in [tom, iwi] {
+        expect iwi.every_page("{query}&user_id={user.id}")
+          == seen.filter(each => each.user_id == user.id).map(each => each.id)
+      }
+
+      for item in [hui, theirs] {
+        expect iwi.every_page("{query}&item_id={item}")
+          == seen.filter(each => each.item == item).map(each => each.id)
+      }
+    }
+  })
+}
