@@ -290,5 +290,20 @@ pub Migrations is db.Schema {
         """,
     ),
     db_rules.drop("custodians_have_accepted"),
+
+    // Every id is above 0, so this only keeps the index for the list, which says so too. Postgres
+    // could otherwise use it to find one user's decision, and read the whole collection's each
+    // time.
+    db.step(
+      "index_standing_decisions_for_the_list",
+      """
+        create index concurrently if not exists standing_decision_in_order
+          on standing_decision (collection_id, id) where id > 0
+        """,
+    ),
+    db.step(
+      "drop_standing_decision_by_collection",
+      "drop index concurrently if exists standing_decision_by_collection",
+    ),
   ]
 }

@@ -91,7 +91,10 @@ data Listed is Json, Row {
 
 fn list_decisions(me: Party, edit tx: Tx, id: Int, paging: owned.Wanted<100>) -> Page<Listed> {
   _ = collections.find(me, edit tx, id)
-  tx.page<Listed>(access.held_standing(me).where("collection_id = {id}"), "id", paging.page())
+
+  // database.stet says why its index needs `id > 0`.
+  rows = access.held_standing(me).where("collection_id = {id} and id > 0")
+  tx.page<Listed>(rows, "id", paging.page())
 }
 
 fn remove(me: Party, edit tx: Tx, id: Int) {
