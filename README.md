@@ -16,7 +16,9 @@ A custodian can file an item in another collection, if it holds both alone. The 
 
 That serves http://127.0.0.1:8080 on a development database, and needs Postgres 14 or later to be installed. For production, build with `stet release`, and set `DATABASE_URL`, `ADMIN_TOKEN`, `HOST`, `PORT` and `HOSTS` (the names that it answers to).
 
-Once it's ready, this returns a recording to an iwi:
+**Stop every copy before you upgrade,** and only then start the new build. A copy that's left running goes on by its own rules, and doesn't see what the newer one has closed, so it can give out closed content. For example, one from before filing came in serves a filed item's use past its `until`. An older build may refuse to start on an upgraded database, but nothing stops one that's already running, or warns of it.
+
+Once the service is ready, this returns a recording to an iwi:
 
     api() { curl -s -X "$2" "127.0.0.1:8080$3" -H "Authorization: Bearer $1" ${4:+--json "$4"}; echo; }
     api $ADMIN_TOKEN POST /parties '{"name":"Sound Archive","kind":"institution"}'
