@@ -20,6 +20,7 @@ None.
 14. Filing an item in another collection never changes who holds it.
 15. A custodian's refusal of one particular use goes with the item, wherever it's filed.
 16. Replacing a standing approval with a refusal, or only bringing its end forward, never opens any use or lets one last longer, wherever its item is filed.
+17. The time that an acceptance or a page of uses takes grows about in step with what's held, whatever transfers came before and however recently.
 
 ## Other rules
 **Parties**

@@ -18,6 +18,8 @@ That serves http://127.0.0.1:8080 on a development database, and needs Postgres 
 
 **Stop every copy before you upgrade,** and only then start the new build. A copy that's left running goes on by its own rules, and doesn't see what the newer one has closed, so it can give out closed content. For example, one from before filing came in serves a filed item's use past its `until`. An older build may refuse to start on an upgraded database, but nothing stops one that's already running, or warns of it.
 
+After loading items straight into the database, run `analyze`. Until Postgres has done that, an acceptance that reaches hundreds of new collections is slow.
+
 Once the service is ready, this returns a recording to an iwi:
 
     api() { curl -s -X "$2" "127.0.0.1:8080$3" -H "Authorization: Bearer $1" ${4:+--json "$4"}; echo; }
@@ -147,10 +149,11 @@ Dividing a collection so that its other items stay behind is only tested, though
 
 **Only tested:**
 - **Who sees what.** One test tries every route as a stranger. Four play a scene twice, with different secrets, among them a claim's statement and a standing decision's reason, and compare every reply to a user, a claimant, a named community, the recipient of a withdrawn offer and a giver that has left. They allow for three things that NOTES.md describes: ids that count up, what a user can tell from a standing decision about it, and what a past giver keeps or can learn by asking for a use. They don't compare how long a reply takes.
-- **What awaits a custodian.** The list of uses is compared with the rule of consent in each of its cases, under every pair of standing decisions on an item and its record, with and without a carried `until`.
+- **What awaits a custodian.** The list of uses is compared with the rule of consent in each of its cases, under every pair of standing decisions on an item and its record, with and without a carried `until`. Its pages have each use once, however many others lie between.
+- **How long things take.** Scripts time an acceptance of 40,000 records after a small trial, and what awaits a custodian of 250,000, or one that has just accepted 60,000. Another times an offer, its acceptance and each party's pages of uses after different transfers, with Postgres's statistics from different moments. The gate tries three such histories, and slow/every_history.py tries 40.
 - **Writes that overlap.** The proofs go by the rows that an acceptance loaded, and locks keep those from changing before it commits. A script holds an acceptance at its commit and sends each kind of write. One that's answered meanwhile has to be honoured, and a stranger's mustn't make it start again. It also overlaps a refusal with asking again, a standing refusal with a request, `ask_first` with decisions on the uses that it pauses, and filing with `ask_first` and with changes to an `until`.
 - **Refusals.** Refusing a withdrawn use reaches the user's latest, and asking again doesn't shake that off.
 - **Stricter standing decisions.** In the random histories, no use opens or lasts longer when an approval is replaced with a refusal or an earlier end, wherever its item is filed.
 - **How collections are divided,** which part keeps the id, and that a restriction which is left out stays as it is.
 
-The tests include random histories, with restrictions, terms, standing decisions, filing, and offers that overlap or go stale. There are also races, crashes during an acceptance, and transfers of 10,000 and 30,000 items through the built program, the first with 2,000 standing decisions and the second while others are writing. Run by hand, accepting 150,000 items took 40 seconds, and so did 100,000 items with 100,000 standing decisions. Pausing 300,000 uses took two seconds, and so did filing an item with 100,000 uses that each had an `until`. Accepting 300,000 items needs more temporary space than the tests' Postgres allows.
+The tests include random histories, with restrictions, terms, standing decisions, filing, and offers that overlap or go stale. There are also races, crashes during an acceptance, and transfers of 10,000 and 30,000 items through the built program, the first with 2,000 standing decisions and the second while others are writing. Run by hand, accepting 150,000 items took 40 seconds, and so did 100,000 items with 100,000 standing decisions. Accepting 100,000 records took 22 seconds, with a trial before it or without. Finding that none of a custodian's uses awaits it took half a second for 60,000, four seconds for 400,000 of as many items, and five for a million of 20,000 items. Pausing 300,000 uses took two seconds, and so did filing an item with 100,000 uses that each had an `until`. Accepting 300,000 items needs more temporary space than the tests' Postgres allows.

@@ -8,7 +8,8 @@
 import server/db { Tx }
 
 // From here on, the transaction uses an index wherever one fits, and no plan that was saved while a
-// table was small. Postgres overrates such plans' costs, and would spend seconds compiling them.
+// table was small. `jit` is off since Postgres would spend longer compiling lookups than doing
+// them.
 pub fn follow_indexes(edit tx: Tx) {
   _ = tx.one<Text>("""
     select set_config('enable_seqscan', 'off', true) || set_config('jit', 'off', true)
